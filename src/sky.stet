@@ -1,0 +1,62 @@
+// The parts of a sky that never move, read from a map with one character for each cell.
+import ./space { Column, Height, Spot }
+
+// From this height up, resting brings back no wingbeats.
+pub const thin_air = 10
+
+// Everything flies in front of the scenery. Only a perch stops a fall.
+pub table Tile | is_perch: Bool {
+  air          | false
+  ledge        | true
+  branch       | true
+  leaves       | false
+  trunk        | false
+  wall         | false
+  rock         | false
+}
+
+table tile_for(mark: u8) -> Tile? {
+  '.' or 'w' => :air
+  '='        => :ledge
+  'Y'        => :branch
+  '&'        => :leaves
+  '|'        => :trunk
+  '#'        => :wall
+  '^'        => :rock
+  else       => none
+}
+
+pub type Sky { tiles: [[Tile; space.columns]; space.rows] }
+
+// Lists the cells of a map, whose last line is the ground.
+pub fn marks(map: Str) -> List<(Spot, u8)> {
+  var found = List<(Spot, u8)>()
+  for from_ground, line in map.lines().reversed() {
+    for from_left, mark in line.bytes {
+      x = Column.of(from_left) else panic("a map is too wide")
+      y = Height.of(from_ground) else panic("a map is too tall")
+      found.push((Spot { x, y }, mark))
+    }
+  }
+
+  found
+}
+
+pub fn Sky.new(map: Str) -> Sky {
+  var tiles = [[Tile.air; space.columns]; space.rows]
+  for (spot, mark) in marks(map) {
+    tiles[spot.y][spot.x] = tile_for(mark) else panic("a map has an unknown mark")
+  }
+
+  Sky { tiles }
+}
+
+pub fn Sky.tile(self, spot: Spot) -> Tile { @tiles[spot.y][spot.x] }
+
+pub fn Sky.is_perch(self, spot: Spot) -> Bool { spot.y == 0 or @tile(spot).is_perch }
+
+test "the ground and a ledge are perches, and a wall isn't" {
+  sky = Sky(".=\n.#\nw#")
+  expect sky.is_perch(Spot { x: 9, y: 0 }) and sky.is_perch(Spot { x: 1, y: 2 })
+  expect not sky.is_perch(Spot { x: 1, y: 1 })
+}
