@@ -1,0 +1,50 @@
+// Draws a game: the scenery, and then whatever flies in front of it.
+import extra/tui { Frame, Style }
+import ./game { Game }
+import ./scenery { backdrop, gold, ink, muted }
+import ./sky { thin_air }
+import ./space { Spot }
+
+const cell_width = 3
+const ruler_width = 3
+pub const width = ruler_width + cell_width * space.columns
+
+// A frame, and the height that its first row shows.
+type Camera { frame: Frame, top: Int }
+
+fn Camera.put(edit self, spot: Spot, glyphs: Str, style: Style) {
+  @frame.put(ruler_width + cell_width * spot.x, @top - spot.y, glyphs, style)
+}
+
+// Keeps the wren a little below the middle, since what matters is mostly above her.
+fn top_height(game: Game, rows: Size) -> Int {
+  (game.wren.at.y + rows * 3 / 5).clamp(rows - 1, max(space.rows, rows) - 1)
+}
+
+pub fn draw(game: Game, rows: Size) -> Frame {
+  var camera = Camera { frame: Frame.new((width, rows)), top: top_height(game, rows) }
+  draw_scenery(edit camera, game)
+  draw_wren(edit camera, game)
+  camera.frame
+}
+
+fn draw_scenery(edit camera: Camera, game: Game) {
+  for y in 0..space.rows {
+    color = if y == game.wren.at.y { gold } else { muted }
+    ruler = "{y}".pad_start(2) + if y < thin_air { "│" } else { "┊" }
+    camera.frame.put(0, camera.top - y, ruler, Style { color, background: ink })
+    for x in 0..space.columns {
+      sprite = backdrop(game.sky, Spot { x, y })
+      camera.put(Spot { x, y }, sprite.glyphs, sprite.style)
+    }
+  }
+}
+
+fn draw_wren(edit camera: Camera, game: Game) {
+  glyphs = match game.wren.place {
+    :perched => "(w)"
+    :airborne => "^w^"
+  }
+
+  camera.put(game.wren.at, glyphs, Style { color: ink, background: gold, bold: true })
+}

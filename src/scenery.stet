@@ -1,0 +1,67 @@
+// How the sky and the land look. Each cell is three characters wide.
+import extra/tui { Color, Style }
+import ./sky { Sky, Tile, thin_air }
+import ./space { Height, Spot }
+
+pub const gold = Color.rgb(255, 205, 80)
+pub const ink = Color.rgb(14, 16, 30)
+pub const pale = Color.rgb(225, 230, 240)
+pub const muted = Color.rgb(140, 152, 180)
+
+pub data Sprite { glyphs: Text, style: Style }
+
+fn sprite(glyphs: Str, color: Color, background: Color) -> Sprite {
+  Sprite { glyphs, style: Style { color, background } }
+}
+
+// The blue deepens with height, with a step where the air turns thin.
+fn air_color(y: Height) -> Color {
+  if y < thin_air {
+    return :rgb(u8(62 - 3 * y), u8(112 - 3 * y), u8(158 - 2 * y))
+  }
+
+  :rgb(u8(32 - y), u8(82 - 5 * y / 2), u8(144 - 4 * y))
+}
+
+// A fixed, scattered number for each cell, so that textures don't look ruled.
+fn speckle(spot: Spot) -> Int {
+  (spot.x * spot.x * 7 + spot.y * spot.y * 13 + spot.x * spot.y * 5) % 23
+}
+
+fn open_air(spot: Spot) -> Sprite {
+  background = air_color(spot.y)
+  if spot.y == 0 {
+    return sprite(["_,_", "___", "_.,"][speckle(spot) % 3], :rgb(150, 205, 110), :rgb(48, 92, 52))
+  }
+
+  is_star = spot.y > 18 and speckle(spot) < 2
+  sprite(if is_star { "  ˙" } else { "   " }, muted, background)
+}
+
+fn has_tile(sky: Sky, spot: Spot?, tile: Tile) -> Bool { spot is some(at) and sky.tile(at) == tile }
+
+// Draws a solid tile, and rounds off an upper corner that's in the open.
+fn mass(sky: Sky, spot: Spot, textures: [Str], color: Color, fill: Color) -> Sprite {
+  if has_tile(sky, spot.step(:up), :air) {
+    if has_tile(sky, spot.step(:left), :air) { return sprite("▂▄▆", fill, air_color(spot.y)) }
+    if has_tile(sky, spot.step(:right), :air) { return sprite("▆▄▂", fill, air_color(spot.y)) }
+  }
+
+  sprite(textures[speckle(spot) % textures.size], color, fill)
+}
+
+pub fn backdrop(sky: Sky, spot: Spot) -> Sprite {
+  air = air_color(spot.y)
+  wood = Color.rgb(226, 186, 130)
+  foliage = Color.rgb(34, 88, 56)
+  match sky.tile(spot) {
+    :air => open_air(spot)
+    :ledge => sprite("▂▂▂", wood, air)
+    :branch => sprite("▂▂▂", wood, foliage)
+    :leaves => mass(sky, spot, ["\" ,", " ; ", ", \""], :rgb(70, 136, 78), foliage)
+    :trunk => sprite("▐█▌", :rgb(96, 68, 48), open_air(spot).style.background)
+    :wall =>
+      sprite(if spot.y % 2 == 0 { "─┴─" } else { "┴──" }, :rgb(96, 50, 46), :rgb(122, 64, 56))
+    :rock => mass(sky, spot, ["   ", " . ", "   ", "'  "], :rgb(92, 96, 116), :rgb(66, 70, 90))
+  }
+}
