@@ -5,14 +5,14 @@ const barnyard = """
   ..............=....
   .............^^^...
   .............^^^^..
-  ......===....^^^^..
+  ......==p....^^^^..
   ......###...^^^^^..
   .&&&..###...^^^^^^.
   &&Y&&.###...^^^^^^.
   .&|&..###==^^^^^^^.
   ..|...#####^^^^^^^^
   ..|...#####^^^^^^^^
-  ..|.w.#####^^^^^^^^
+  w.|.g.#####^^^^^^^^
   """
 
 pub type App {

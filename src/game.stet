@@ -1,4 +1,6 @@
 // One attempt at one sky, and the rules of a turn. Nothing here is random.
+import ./bird { Bird }
+import ./flock
 import ./sky { Sky, marks, thin_air }
 import ./space { Direction, Spot }
 
@@ -15,13 +17,14 @@ pub type Game {
   pub readonly sky: Frozen<Sky>,
   pub readonly max_wingbeats: Wingbeats,
   pub readonly wren: Wren,
+  pub readonly birds: List<Bird>,
 }
 
 pub fn Game.new(map: Str, max_wingbeats: Wingbeats) -> Game {
   sky = Sky(map)
   (at, _) = marks(map).first_where(((_, mark)) => mark == 'w') else panic("a map has no wren")
   wren = Wren { at, place: footing(sky, at), wingbeats: max_wingbeats }
-  Game { sky: Frozen.of(sky), max_wingbeats, wren }
+  Game { sky: Frozen.of(sky), max_wingbeats, wren, birds: flock.from_map(map) }
 }
 
 fn footing(sky: Sky, at: Spot) -> Place {
@@ -51,6 +54,8 @@ pub fn Game.play(edit self, action: Action) {
       if @wren.place is :airborne { @move_wren(:down) }
     }
   }
+
+  flock.fly(@sky, edit @birds)
 }
 
 fn Game.move_wren(edit self, direction: Direction) {

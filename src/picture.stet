@@ -1,6 +1,7 @@
 // Draws a game: the scenery, and then whatever flies in front of it.
 import extra/tui { Frame, Style }
 import ./game { Game }
+import ./plumage
 import ./scenery { backdrop, gold, ink, muted }
 import ./sky { thin_air }
 import ./space { Spot }
@@ -24,6 +25,7 @@ fn top_height(game: Game, rows: Size) -> Int {
 pub fn draw(game: Game, rows: Size) -> Frame {
   var camera = Camera { frame: Frame.new((width, rows)), top: top_height(game, rows) }
   draw_scenery(edit camera, game)
+  draw_birds(edit camera, game)
   draw_wren(edit camera, game)
   camera.frame
 }
@@ -37,6 +39,13 @@ fn draw_scenery(edit camera: Camera, game: Game) {
       sprite = backdrop(game.sky, Spot { x, y })
       camera.put(Spot { x, y }, sprite.glyphs, sprite.style)
     }
+  }
+}
+
+fn draw_birds(edit camera: Camera, game: Game) {
+  for bird in game.birds {
+    style = Style { color: ink, background: plumage.color(bird.species), bold: true }
+    camera.put(bird.at, plumage.glyphs(bird, game.sky.is_perch(bird.at)), style)
   }
 }
 

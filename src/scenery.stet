@@ -57,6 +57,9 @@ pub fn backdrop(sky: Sky, spot: Spot) -> Sprite {
   match sky.tile(spot) {
     :air => open_air(spot)
     :ledge => sprite("▂▂▂", wood, air)
+    :grain => sprite("∴∵∴", :rgb(255, 226, 110), open_air(spot).style.background)
+    :loft => sprite("▛▀▜", wood, :rgb(60, 36, 36))
+    :cloud => mass(sky, spot, ["   ", " ~ ", "   "], :rgb(150, 164, 192), :rgb(112, 128, 162))
     :branch => sprite("▂▂▂", wood, foliage)
     :leaves => mass(sky, spot, ["\" ,", " ; ", ", \""], :rgb(70, 136, 78), foliage)
     :trunk => sprite("▐█▌", :rgb(96, 68, 48), open_air(spot).style.background)

@@ -13,6 +13,9 @@ pub table Tile | is_perch: Bool {
   trunk        | false
   wall         | false
   rock         | false
+  cloud        | false
+  grain        | true
+  loft         | true
 }
 
 table tile_for(mark: u8) -> Tile? {
@@ -23,10 +26,13 @@ table tile_for(mark: u8) -> Tile? {
   '|'        => :trunk
   '#'        => :wall
   '^'        => :rock
+  '~'        => :cloud
+  'g'        => :grain
+  'p'        => :loft
   else       => none
 }
 
-pub type Sky { tiles: [[Tile; space.columns]; space.rows] }
+pub type Sky { tiles: [[Tile; space.columns]; space.rows], pub readonly grain: List<Spot> }
 
 // Lists the cells of a map, whose last line is the ground.
 pub fn marks(map: Str) -> List<(Spot, u8)> {
@@ -43,12 +49,13 @@ pub fn marks(map: Str) -> List<(Spot, u8)> {
 }
 
 pub fn Sky.new(map: Str) -> Sky {
-  var tiles = [[Tile.air; space.columns]; space.rows]
+  var tiles = [[Tile.air; space.columns]; space.rows], grain = List<Spot>()
   for (spot, mark) in marks(map) {
     tiles[spot.y][spot.x] = tile_for(mark) else panic("a map has an unknown mark")
+    if mark == 'g' { grain.push(spot) }
   }
 
-  Sky { tiles }
+  Sky { tiles, grain }
 }
 
 pub fn Sky.tile(self, spot: Spot) -> Tile { @tiles[spot.y][spot.x] }

@@ -22,3 +22,7 @@ test "a flap that's refused says why" { expect screen_after("wwww").contains("no
 test "a small window asks for more room" {
   expect screen_after("", each((79, 24), (80, 23))).contains("Enlarge")
 }
+
+test "the pigeon leaves its loft when time passes" {
+  expect screen_after("").contains("(p)") and not screen_after(" ").contains("(p)")
+}

@@ -1,0 +1,25 @@
+// What a bird is, and what it can want.
+import ./space { Height, Spot }
+
+// `sight` is in cells. A bird never flies above its `ceiling`.
+pub table Species | sight: Int | ceiling: Height {
+  pigeon          | 7          | 7
+}
+
+// `speed` is in cells a turn.
+pub table Want | speed: Int {
+  watch        | 1
+  roost        | 1
+  grain        | 1
+}
+
+// A bird flies to `target`, and the aim is done once it has spent `turns` turns there.
+pub data Aim { want: Want, target: Spot, turns: Size = 0 }
+
+pub fn Aim.is_done(self) -> Bool { @turns == 0 }
+
+pub data Bird { species: Species, at: Spot, home: Spot, aim: Aim }
+
+pub fn Bird.new(species: Species, home: Spot) -> Bird {
+  Bird { species, at: home, home, aim: Aim { want: :watch, target: home } }
+}

@@ -1,0 +1,46 @@
+// Moves all the birds by one turn.
+import ./bird { Aim, Bird, Species }
+import ./needs
+import ./sight
+import ./sky { Sky, marks }
+import ./space { Direction, Spot }
+
+table species_for(mark: u8) -> Species? {
+  'p'  => :pigeon
+  else => none
+}
+
+// Every bird starts at its home.
+pub fn from_map(map: Str) -> List<Bird> {
+  marks(map).filter_map(((home, mark)) => Bird(try species_for(mark), home))
+}
+
+// The birds all choose before any of them moves.
+pub fn fly(sky: Sky, edit flock: List<Bird>) {
+  aims = flock.map(bird => needs.choose(bird, sight.look(sky, bird, flock)))
+  for index, aim in aims { flock[index] = pursue(flock[index], aim, flock) }
+}
+
+fn pursue(bird: Bird, aim: Aim, flock: [Bird]) -> Bird {
+  var moved = Bird { ..bird, aim }
+  for _ in 0..aim.want.speed { moved.at = step_toward(moved, flock) }
+
+  // A bird that can get no nearer has arrived, so two of them can't wait for each other forever.
+  if moved.at == bird.at and not aim.is_done() { moved.aim.turns -= 1 }
+  moved
+}
+
+// Returns the free cell beside the bird that's nearest to its target, or its own if none is nearer.
+fn step_toward(bird: Bird, flock: [Bird]) -> Spot {
+  var best = bird.at
+  for direction in Direction.all {
+    next = bird.at.step(direction) else continue
+    is_free = next.y <= bird.species.ceiling and flock.all(other => other.at != next)
+    if is_free and gap(next, bird.aim.target) < gap(best, bird.aim.target) { best = next }
+  }
+
+  best
+}
+
+// The square of the straight distance.
+fn gap(a: Spot, b: Spot) -> Int { (a.x - b.x) * (a.x - b.x) + (a.y - b.y) * (a.y - b.y) }
