@@ -1,9 +1,10 @@
 // What a bird is, and what it can want.
 import ./space { Height, Spot }
 
-// `sight` is in cells. A bird never flies above its `ceiling`.
-pub table Species | sight: Int | ceiling: Height {
-  pigeon          | 7          | 7
+// `sight` is in cells. A bird never flies above its `ceiling`, and notices a passenger when its
+// suspicion reaches its `patience`.
+pub table Species | sight: Int | ceiling: Height | patience: Size {
+  pigeon          | 7          | 7               | 12
 }
 
 // `speed` is in cells a turn.

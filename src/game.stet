@@ -3,9 +3,10 @@ import ./bird { Bird }
 import ./flock
 import ./sky { Sky, marks, thin_air }
 import ./space { Direction, Spot }
+import ./suspicion { Suspicion }
 
 pub type Wingbeats = Int where 0 <= it <= 5
-pub type Place = perched | airborne
+pub type Place = perched | airborne | aboard(Size)  // by the index of the bird
 pub data Wren { at: Spot, place: Place, wingbeats: Wingbeats }
 
 // In the open air, resting is falling.
@@ -18,17 +19,25 @@ pub type Game {
   pub readonly max_wingbeats: Wingbeats,
   pub readonly wren: Wren,
   pub readonly birds: List<Bird>,
+  // One for each bird. They're kept apart, so that suspicion can't change a bird's course.
+  pub readonly suspicions: List<Suspicion>,
 }
 
 pub fn Game.new(map: Str, max_wingbeats: Wingbeats) -> Game {
   sky = Sky(map)
   (at, _) = marks(map).first_where(((_, mark)) => mark == 'w') else panic("a map has no wren")
   wren = Wren { at, place: footing(sky, at), wingbeats: max_wingbeats }
-  Game { sky: Frozen.of(sky), max_wingbeats, wren, birds: flock.from_map(map) }
+  birds = flock.from_map(map)
+  suspicions = birds.map(bird => Suspicion(bird.species.patience))
+  Game { sky: Frozen.of(sky), max_wingbeats, wren, birds, suspicions }
 }
 
 fn footing(sky: Sky, at: Spot) -> Place {
   if sky.is_perch(at) { :perched } else { :airborne }
+}
+
+pub fn Wren.carrier(self) -> Size? {
+  if @place is :aboard(index) { index } else { none }
 }
 
 pub fn Wren.can_recover(self) -> Bool { @place is not :airborne and @at.y < thin_air }
@@ -41,9 +50,18 @@ pub fn Game.refusal(self, action: Action) -> Refusal? {
   }
 }
 
-// Plays one turn. An action that's refused takes no time.
+// Plays one turn: the wren acts, the birds fly, and suspicion changes. An action that's refused
+// takes no time.
 pub fn Game.play(edit self, action: Action) {
   if @refusal(action) is not none { return }
+  @act(action)
+  @meet_bird()
+  @fly_birds()
+  @meet_bird()
+  @update_suspicion()
+}
+
+fn Game.act(edit self, action: Action) {
   match action {
     :flap(direction) => {
       @wren.wingbeats -= 1
@@ -54,11 +72,31 @@ pub fn Game.play(edit self, action: Action) {
       if @wren.place is :airborne { @move_wren(:down) }
     }
   }
-
-  flock.fly(@sky, edit @birds)
 }
 
 fn Game.move_wren(edit self, direction: Direction) {
   @wren.at = @wren.at.step(direction) else panic("the wren left the sky")
   @wren.place = footing(@sky, @wren.at)
+}
+
+// She slips aboard a bird that's in her cell, whichever of them came to the other.
+fn Game.meet_bird(edit self) {
+  if @wren.place is :aboard(_) { return }
+  index = @birds.find_where(bird => bird.at == @wren.at) else return
+  if not @suspicions[index].is_wary { @wren.place = :aboard(index) }
+}
+
+fn Game.fly_birds(edit self) {
+  flock.fly(@sky, edit @birds)
+  if @wren.place is :aboard(index) { @wren.at = @birds[index].at }
+}
+
+// A carrier that notices her shakes her off.
+fn Game.update_suspicion(edit self) {
+  carrier = @wren.carrier()
+  for index in 0..@suspicions.size {
+    if carrier == index { @suspicions[index].grow(1) } else { @suspicions[index].fade() }
+  }
+
+  if carrier is some(index) and @suspicions[index].is_wary { @wren.place = footing(@sky, @wren.at) }
 }

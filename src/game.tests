@@ -36,3 +36,36 @@ test "rest does nothing in thin air" {
   expect after("w=" + "\n.".repeat(9), [:flap(:right), :rest]).wren.wingbeats == 3
   expect after("w=" + "\n.".repeat(10), [:flap(:right), :rest]).wren.wingbeats == 2
 }
+
+const right = Action.flap(:right)
+
+fn rests(count: Size) -> List<Action> { List.filled(count, Action.rest) }
+
+test "she boards a bird by flapping onto it, and it carries her off" {
+  game = after("wp...g", [right])
+  expect game.wren.place == :aboard(0) and game.wren.at == Spot { x: 2, y: 0 }
+}
+
+test "she boards a bird that flies into her cell, at no cost" {
+  game = after("p.w.g", rests(2))
+  expect game.wren.place == :aboard(0) and game.wren.wingbeats == 3
+}
+
+test "riding is rest" { expect after("wp...g", [right, :rest]).wren.wingbeats == 3 }
+
+test "a carrier notices her on the turn that its count fills" {
+  almost = after("wp", [right] + rests(10))
+  expect almost.wren.place == :aboard(0) and almost.suspicions[0].count == 11
+
+  full = after("wp", [right] + rests(11))
+  expect full.wren.place == :perched and full.suspicions[0].count == 12
+}
+
+test "a bird that has noticed her won't carry her until its count has drained" {
+  expect after("wp", [right] + rests(11 + 12)).wren.place == :perched
+  expect after("wp", [right] + rests(11 + 13)).wren.place == :aboard(0)
+}
+
+test "hopping off and on again doesn't clear the count" {
+  expect after("wp", [right] + rests(5) + [Action.flap(:left), right]).suspicions[0].count == 6
+}

@@ -53,6 +53,7 @@ fn draw_wren(edit camera: Camera, game: Game) {
   glyphs = match game.wren.place {
     :perched => "(w)"
     :airborne => "^w^"
+    :aboard(index) => "«{plumage.letter(game.birds[index].species)}»"
   }
 
   camera.put(game.wren.at, glyphs, Style { color: ink, background: gold, bold: true })

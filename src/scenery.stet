@@ -1,12 +1,21 @@
 // How the sky and the land look. Each cell is three characters wide.
-import extra/tui { Color, Style }
+import extra/tui { Color, Frame, Style }
 import ./sky { Sky, Tile, thin_air }
 import ./space { Height, Spot }
 
 pub const gold = Color.rgb(255, 205, 80)
+pub const alarm = Color.rgb(255, 110, 100)
 pub const ink = Color.rgb(14, 16, 30)
 pub const pale = Color.rgb(225, 230, 240)
 pub const muted = Color.rgb(140, 152, 180)
+
+pub fn on_ink(color: Color) -> Style { Style { color, background: ink } }
+
+pub fn dark_frame(size: (Int, Int)) -> Frame {
+  var frame = Frame.new(size)
+  for row in 0..frame.rows { frame.put(0, row, " ".repeat(frame.columns), on_ink(pale)) }
+  frame
+}
 
 pub data Sprite { glyphs: Text, style: Style }
 

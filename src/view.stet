@@ -4,7 +4,8 @@ import extra/tui { Frame, Key, Style }
 import ./app { App }
 import ./game { Action, Refusal }
 import ./picture
-import ./scenery { gold, ink, muted, pale }
+import ./roster
+import ./scenery { dark_frame, gold, ink, muted, on_ink, pale }
 import ./space
 
 const screen_width = 80
@@ -55,17 +56,11 @@ fn draw(edit frame: Frame, app: App) {
   }
 
   rows = min(frame.rows, header_rows + space.rows + footer_rows)
-  var page = Frame.new((screen_width, rows))
-  fill(edit frame)
-  fill(edit page)
-  draw_game(edit page, app)
-  frame.put_frame((frame.columns - screen_width) / 2, (frame.rows - rows) / 2, page)
-}
+  var page = dark_frame((screen_width, rows))
 
-fn fill(edit frame: Frame) {
-  for row in 0..frame.rows {
-    frame.put(0, row, " ".repeat(frame.columns), Style { background: ink })
-  }
+  draw_game(edit page, app)
+  frame = dark_frame((frame.columns, frame.rows))
+  frame.put_frame((frame.columns - screen_width) / 2, (frame.rows - rows) / 2, page)
 }
 
 fn draw_game(edit page: Frame, app: App) {
@@ -75,10 +70,13 @@ fn draw_game(edit page: Frame, app: App) {
 
   footer = page.rows - footer_rows
   page.put_frame(0, header_rows, picture.draw(game, footer - header_rows))
-  if app.refusal is some(refusal) {
-    page.put(1, footer, explain(refusal), Style { color: pale, background: ink })
-  }
+  page.put_frame(
+    picture.width,
+    header_rows,
+    roster.draw(game, (screen_width - picture.width, footer - header_rows)),
+  )
+  if app.refusal is some(refusal) { page.put(1, footer, explain(refusal), on_ink(pale)) }
 
   keys = "qwe a d zxc flap  space rest  esc quit"
-  page.put(1, footer + 2, keys, Style { color: muted, background: ink })
+  page.put(1, footer + 2, keys, on_ink(muted))
 }

@@ -24,5 +24,10 @@ test "a small window asks for more room" {
 }
 
 test "the pigeon leaves its loft when time passes" {
-  expect screen_after("").contains("(p)") and not screen_after(" ").contains("(p)")
+  expect screen_after("").count("(p)") == 2 and screen_after(" ").count("(p)") == 1
+}
+
+test "a carrier's suspicion is shown" {
+  screen = screen_after("ddd d" + " ".repeat(4))
+  expect screen.contains("«p»") and screen.contains("Pigeon") and screen.contains("3/12")
 }

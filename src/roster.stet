@@ -1,0 +1,34 @@
+// The list beside the sky, with what each bird wants and how suspicious it is.
+import extra/tui { Frame, Style }
+import ./game { Game }
+import ./plumage
+import ./scenery { dark_frame, gold, ink, muted, on_ink, pale }
+import ./suspicion { Suspicion }
+
+const rows_per_bird = 3
+
+pub fn draw(game: Game, size: (Int, Int)) -> Frame {
+  var frame = dark_frame(size)
+  for index, bird in game.birds {
+    row = index * rows_per_bird
+    color = plumage.color(bird.species)
+    frame.put(1, row, plumage.glyphs(bird, true), Style {
+      color: ink,
+      background: color,
+      bold: true,
+    })
+
+    frame.append(" {plumage.title(bird.species)} ↑{bird.at.y}", on_ink(color))
+    frame.put(1, row + 1, plumage.activity(bird), on_ink(pale))
+    draw_suspicion(edit frame, row + 2, game.suspicions[index], game.wren.carrier() == index)
+  }
+
+  frame
+}
+
+fn draw_suspicion(edit frame: Frame, row: Int, suspicion: Suspicion, is_carrier: Bool) {
+  color = if suspicion.is_wary { scenery.alarm } else if is_carrier { gold } else { muted }
+  pips = "●".repeat(suspicion.count) + "·".repeat(suspicion.limit - suspicion.count)
+  frame.put(1, row, "{pips} {suspicion.count}/{suspicion.limit}", on_ink(color))
+  if suspicion.is_wary { frame.put(frame.columns - 4, row - 2, "wary", on_ink(color)) }
+}

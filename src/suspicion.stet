@@ -1,0 +1,20 @@
+// A bird's count toward noticing the wren on its back. The screen shows all of it.
+
+// A bird that has noticed her is wary, and won't carry her until its count is back at 0.
+pub type Suspicion {
+  pub readonly count: Size = 0,
+  pub readonly limit: Size,
+  pub readonly is_wary: Bool = false,
+}
+
+pub fn Suspicion.new(limit: Size) -> Suspicion { Suspicion { limit } }
+
+pub fn Suspicion.grow(edit self, amount: Size) {
+  @count = min(@count + amount, @limit)
+  @is_wary = @count == @limit
+}
+
+pub fn Suspicion.fade(edit self) {
+  if @count > 0 { @count -= 1 }
+  if @count == 0 { @is_wary = false }
+}
