@@ -4,6 +4,7 @@ import ./space { Height, Spot }
 // `sight` is in cells. A bird never flies above its `ceiling`, and notices a passenger when its
 // suspicion reaches its `patience`.
 pub table Species | sight: Int | ceiling: Height | patience: Size {
+  eagle           | 9          | 26              | 12
   pigeon          | 7          | 7               | 12
 }
 
@@ -12,6 +13,9 @@ pub table Want | speed: Int {
   watch        | 1
   roost        | 1
   grain        | 1
+  glide        | 1
+  climb        | 1
+  descend      | 2
 }
 
 // A bird flies to `target`, and the aim is done once it has spent `turns` turns there.

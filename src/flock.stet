@@ -6,24 +6,26 @@ import ./sky { Sky, marks }
 import ./space { Direction, Spot }
 
 table species_for(mark: u8) -> Species? {
-  'p'  => :pigeon
-  else => none
+  'e' or 'E' => :eagle
+  'p'        => :pigeon
+  else       => none
 }
 
-// Every bird starts at its home.
+// Every bird starts at its home. They're listed by species, which is the order that they move in.
 pub fn from_map(map: Str) -> List<Bird> {
-  marks(map).filter_map(((home, mark)) => Bird(try species_for(mark), home))
+  birds = marks(map).filter_map(((home, mark)) => Bird(try species_for(mark), home))
+  birds.sorted_by(bird => Int(bird.species))
 }
 
 // The birds all choose before any of them moves.
 pub fn fly(sky: Sky, edit flock: List<Bird>) {
   aims = flock.map(bird => needs.choose(bird, sight.look(sky, bird, flock)))
-  for index, aim in aims { flock[index] = pursue(flock[index], aim, flock) }
+  for index, aim in aims { flock[index] = pursue(sky, flock[index], aim, flock) }
 }
 
-fn pursue(bird: Bird, aim: Aim, flock: [Bird]) -> Bird {
+fn pursue(sky: Sky, bird: Bird, aim: Aim, flock: [Bird]) -> Bird {
   var moved = Bird { ..bird, aim }
-  for _ in 0..aim.want.speed { moved.at = step_toward(moved, flock) }
+  for _ in 0..aim.want.speed { moved.at = step_toward(sky, moved, flock) }
 
   // A bird that can get no nearer has arrived, so two of them can't wait for each other forever.
   if moved.at == bird.at and not aim.is_done() { moved.aim.turns -= 1 }
@@ -31,11 +33,12 @@ fn pursue(bird: Bird, aim: Aim, flock: [Bird]) -> Bird {
 }
 
 // Returns the free cell beside the bird that's nearest to its target, or its own if none is nearer.
-fn step_toward(bird: Bird, flock: [Bird]) -> Spot {
+fn step_toward(sky: Sky, bird: Bird, flock: [Bird]) -> Spot {
+  ceiling = min(bird.species.ceiling, sky.summit)
   var best = bird.at
   for direction in Direction.all {
     next = bird.at.step(direction) else continue
-    is_free = next.y <= bird.species.ceiling and flock.all(other => other.at != next)
+    is_free = next.y <= ceiling and flock.all(other => other.at != next)
     if is_free and gap(next, bird.aim.target) < gap(best, bird.aim.target) { best = next }
   }
 

@@ -37,3 +37,16 @@ test "two pigeons that want the same grain never share a cell" {
     expect flock[0].at != flock[1].at
   }
 }
+
+test "an eagle glides to rising air, climbs to its top, and goes home to rest" {
+  expect path("..T\n.\nE", :eagle, 9)
+    == [(1, 0), (2, 0), (2, 1), (2, 2), (0, 0), (0, 0), (0, 0), (0, 0), (1, 0)]
+}
+
+test "at the top of one thermal, an eagle moves on to a taller one" {
+  expect path("...T\n.T\nE", :eagle, 5) == [(1, 0), (1, 1), (2, 1), (3, 1), (3, 2)]
+}
+
+test "an eagle doesn't find rising air behind a cloud" {
+  expect columns("...T\nE.~", :eagle, 9).all(x => x == 0)
+}

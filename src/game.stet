@@ -1,7 +1,7 @@
 // One attempt at one sky, and the rules of a turn. Nothing here is random.
 import ./bird { Bird }
 import ./flock
-import ./sky { Sky, marks, thin_air }
+import ./sky { Sky, spots_marked, thin_air }
 import ./space { Direction, Spot }
 import ./suspicion { Suspicion }
 
@@ -12,7 +12,8 @@ pub data Wren { at: Spot, place: Place, wingbeats: Wingbeats }
 // In the open air, resting is falling.
 pub type Action = flap(Direction) | rest
 
-pub type Refusal = no_wingbeats | edge_of_sky
+pub type Ending = crowned
+pub type Refusal = game_over | no_wingbeats | edge_of_sky
 
 pub type Game {
   pub readonly sky: Frozen<Sky>,
@@ -21,11 +22,12 @@ pub type Game {
   pub readonly birds: List<Bird>,
   // One for each bird. They're kept apart, so that suspicion can't change a bird's course.
   pub readonly suspicions: List<Suspicion>,
+  pub readonly ending: Ending? = none,
 }
 
 pub fn Game.new(map: Str, max_wingbeats: Wingbeats) -> Game {
   sky = Sky(map)
-  (at, _) = marks(map).first_where(((_, mark)) => mark == 'w') else panic("a map has no wren")
+  at = spots_marked(map, 'w').first() else panic("a map has no wren")
   wren = Wren { at, place: footing(sky, at), wingbeats: max_wingbeats }
   birds = flock.from_map(map)
   suspicions = birds.map(bird => Suspicion(bird.species.patience))
@@ -44,6 +46,7 @@ pub fn Wren.can_recover(self) -> Bool { @place is not :airborne and @at.y < thin
 
 pub fn Game.refusal(self, action: Action) -> Refusal? {
   match action {
+    _ if @ending is not none => :game_over
     :flap(_) if @wren.wingbeats == 0 => :no_wingbeats
     :flap(direction) if @wren.at.step(direction) is none => :edge_of_sky
     else => none
@@ -55,6 +58,11 @@ pub fn Game.refusal(self, action: Action) -> Refusal? {
 pub fn Game.play(edit self, action: Action) {
   if @refusal(action) is not none { return }
   @act(action)
+  if @wren.at.y > @sky.summit {
+    @ending = :crowned
+    return
+  }
+
   @meet_bird()
   @fly_birds()
   @meet_bird()

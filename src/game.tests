@@ -69,3 +69,20 @@ test "a bird that has noticed her won't carry her until its count has drained" {
 test "hopping off and on again doesn't clear the count" {
   expect after("wp", [right] + rests(5) + [Action.flap(:left), right]).suspicions[0].count == 6
 }
+
+const short_climb = "..T\n.\n.\n.\n.\nwE"
+
+test "riding to the top wins nothing, and a flutter from there wins the crown" {
+  at_top = after(short_climb, [right] + rests(5))
+  expect at_top.wren.at.y == at_top.sky.summit and at_top.ending is none
+  expect after(short_climb, [right] + rests(5) + [up]).ending == :crowned
+}
+
+test "a flutter that only equals the eagle's best isn't enough" {
+  expect after(short_climb, [right] + rests(4) + [up]).ending is none
+}
+
+test "nothing moves after the end" {
+  won = [right] + rests(5) + [up]
+  expect after(short_climb, won + rests(3)).wren == after(short_climb, won).wren
+}

@@ -19,24 +19,27 @@ fn Camera.put(edit self, spot: Spot, glyphs: Str, style: Style) {
 
 // Keeps the wren a little below the middle, since what matters is mostly above her.
 fn top_height(game: Game, rows: Size) -> Int {
-  (game.wren.at.y + rows * 3 / 5).clamp(rows - 1, max(space.rows, rows) - 1)
+  (game.wren.at.y + rows * 3 / 5).clamp(
+    rows - 1,
+    max(min(game.sky.summit + 2, space.rows), rows) - 1,
+  )
 }
 
-pub fn draw(game: Game, rows: Size) -> Frame {
+pub fn draw(game: Game, rows: Size, beat: Size) -> Frame {
   var camera = Camera { frame: Frame.new((width, rows)), top: top_height(game, rows) }
-  draw_scenery(edit camera, game)
+  draw_scenery(edit camera, game, beat)
   draw_birds(edit camera, game)
   draw_wren(edit camera, game)
   camera.frame
 }
 
-fn draw_scenery(edit camera: Camera, game: Game) {
+fn draw_scenery(edit camera: Camera, game: Game, beat: Size) {
   for y in 0..space.rows {
     color = if y == game.wren.at.y { gold } else { muted }
     ruler = "{y}".pad_start(2) + if y < thin_air { "│" } else { "┊" }
     camera.frame.put(0, camera.top - y, ruler, Style { color, background: ink })
     for x in 0..space.columns {
-      sprite = backdrop(game.sky, Spot { x, y })
+      sprite = backdrop(game.sky, Spot { x, y }, beat)
       camera.put(Spot { x, y }, sprite.glyphs, sprite.style)
     }
   }

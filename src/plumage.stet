@@ -2,17 +2,28 @@
 import extra/tui { Color }
 import ./bird { Bird, Species }
 
-pub table color(species: Species) -> Color { :pigeon => :rgb(226, 214, 255) }
+pub table color(species: Species) -> Color {
+  :eagle  => :rgb(255, 255, 255)
+  :pigeon => :rgb(176, 170, 232)
+}
 
-pub table title(species: Species) -> Str { :pigeon => "Pigeon" }
+pub table title(species: Species) -> Str {
+  :eagle  => "Eagle"
+  :pigeon => "Pigeon"
+}
 
-pub table letter(species: Species) -> Str { :pigeon => "p" }
+pub table letter(species: Species) -> Str {
+  :eagle  => "E"
+  :pigeon => "p"
+}
 
-pub fn activity(bird: Bird) -> Str {
+pub fn activity(bird: Bird) -> Text {
   has_arrived = bird.at == bird.aim.target
   match bird.aim.want {
     :watch => if has_arrived { "keeps watch" } else { "heads home" }
-    :roost => if has_arrived { "rests" } else { "heads home" }
+    :glide => "seeks rising air"
+    :climb => if has_arrived { "tops its climb" } else { "climbs to {bird.aim.target.y}" }
+    :roost | :descend => if has_arrived { "rests" } else { "heads home" }
     :grain => if has_arrived { "eats" } else { "heads for grain" }
   }
 }

@@ -59,11 +59,35 @@ fn mass(sky: Sky, spot: Spot, textures: [Str], color: Color, fill: Color) -> Spr
   sprite(textures[speckle(spot) % textures.size], color, fill)
 }
 
-pub fn backdrop(sky: Sky, spot: Spot) -> Sprite {
+// Rising air is drawn from its top down to whatever it rises from.
+fn is_rising(sky: Sky, spot: Spot) -> Bool {
+  top = sky.thermals.first_where(found => found.x == spot.x and found.y >= spot.y) else return false
+  for y in spot.y..=top.y {
+    if y == 0 or sky.tile(Spot { x: spot.x, y }) is not :air | :cloud { return false }
+  }
+
+  true
+}
+
+fn thermal(sky: Sky, spot: Spot, beat: Size) -> Sprite {
+  glyphs = if sky.thermals.has(spot) {
+    "╭┬╮"
+  } else {
+    [" ↑ ", " ┊ ", " ┊ "][(spot.y + 2 * (beat % 3)) % 3]
+  }
+
+  sprite(glyphs, :rgb(226, 170, 120), air_color(spot.y))
+}
+
+// `beat` counts the frames of the animation.
+pub fn backdrop(sky: Sky, spot: Spot, beat: Size) -> Sprite {
   air = air_color(spot.y)
   wood = Color.rgb(226, 186, 130)
   foliage = Color.rgb(34, 88, 56)
   match sky.tile(spot) {
+    :air if is_rising(sky, spot) => thermal(sky, spot, beat)
+    :air if spot.y == sky.summit + 1 =>
+      sprite(if spot.x % 3 == 0 { " ♛ " } else { "╌╌╌" }, gold, air)
     :air => open_air(spot)
     :ledge => sprite("▂▂▂", wood, air)
     :grain => sprite("∴∵∴", :rgb(255, 226, 110), open_air(spot).style.background)

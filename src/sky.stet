@@ -19,20 +19,27 @@ pub table Tile | is_perch: Bool {
 }
 
 table tile_for(mark: u8) -> Tile? {
-  '.' or 'w' => :air
-  '='        => :ledge
-  'Y'        => :branch
-  '&'        => :leaves
-  '|'        => :trunk
-  '#'        => :wall
-  '^'        => :rock
-  '~'        => :cloud
-  'g'        => :grain
-  'p'        => :loft
-  else       => none
+  '.' or 'w' or 'T' or 'E' => :air
+  '=' or 'e'               => :ledge
+  'Y'                      => :branch
+  '&'                      => :leaves
+  '|'                      => :trunk
+  '#'                      => :wall
+  '^'                      => :rock
+  '~'                      => :cloud
+  'g'                      => :grain
+  'p'                      => :loft
+  else                     => none
 }
 
-pub type Sky { tiles: [[Tile; space.columns]; space.rows], pub readonly grain: List<Spot> }
+pub type Sky {
+  tiles: [[Tile; space.columns]; space.rows],
+  pub readonly grain: List<Spot>,
+  // The top of each column of rising air.
+  pub readonly thermals: List<Spot>,
+  // No bird flies higher than this, which is the top of the tallest thermal.
+  pub readonly summit: Height,
+}
 
 // Lists the cells of a map, whose last line is the ground.
 pub fn marks(map: Str) -> List<(Spot, u8)> {
@@ -48,14 +55,19 @@ pub fn marks(map: Str) -> List<(Spot, u8)> {
   found
 }
 
+pub fn spots_marked(map: Str, wanted: u8) -> List<Spot> {
+  marks(map).filter(((_, mark)) => mark == wanted).map(((spot, _)) => spot)
+}
+
 pub fn Sky.new(map: Str) -> Sky {
-  var tiles = [[Tile.air; space.columns]; space.rows], grain = List<Spot>()
+  var tiles = [[Tile.air; space.columns]; space.rows]
   for (spot, mark) in marks(map) {
     tiles[spot.y][spot.x] = tile_for(mark) else panic("a map has an unknown mark")
-    if mark == 'g' { grain.push(spot) }
   }
 
-  Sky { tiles, grain }
+  thermals = spots_marked(map, 'T')
+  summit = thermals.map(top => top.y).max() else Height(space.rows - 1)
+  Sky { tiles, grain: spots_marked(map, 'g'), thermals, summit }
 }
 
 pub fn Sky.tile(self, spot: Spot) -> Tile { @tiles[spot.y][spot.x] }

@@ -12,6 +12,7 @@ const screen_width = 80
 const min_rows = 24
 const header_rows = 1
 const footer_rows = 3
+const beat_time = 400ms
 
 table action_for(key: Key) -> Action? {
   :char('q') or :char('7') or :home      => :flap(:up_left)
@@ -27,6 +28,7 @@ table action_for(key: Key) -> Action? {
 }
 
 table explain(refusal: Refusal) -> Str {
+  :game_over    => "This flight is over."
   :no_wingbeats => "You have no wingbeats left."
   :edge_of_sky  => "You can't fly that way."
 }
@@ -39,6 +41,7 @@ pub fn show(edit app: App) {
     true
   })
 
+  if ui.every("beat", beat_time) { app.tick() }
   ui.canvas((edit frame) => draw(edit frame, app))
 }
 
@@ -69,13 +72,17 @@ fn draw_game(edit page: Frame, app: App) {
   page.put(1, 0, "Wingbeats {wingbeats}", Style { color: gold, background: ink, bold: true })
 
   footer = page.rows - footer_rows
-  page.put_frame(0, header_rows, picture.draw(game, footer - header_rows))
+  page.put_frame(0, header_rows, picture.draw(game, footer - header_rows, app.beat))
   page.put_frame(
     picture.width,
     header_rows,
     roster.draw(game, (screen_width - picture.width, footer - header_rows)),
   )
-  if app.refusal is some(refusal) { page.put(1, footer, explain(refusal), on_ink(pale)) }
+  if game.ending is some(:crowned) {
+    page.put(1, footer, "The wren goes higher! The birds have their ruler.", on_ink(gold))
+  } else if app.refusal is some(refusal) {
+    page.put(1, footer, explain(refusal), on_ink(pale))
+  }
 
   keys = "qwe a d zxc flap  space rest  esc quit"
   page.put(1, footer + 2, keys, on_ink(muted))
