@@ -5,6 +5,8 @@ import ./space { Height, Spot }
 // suspicion reaches its `patience`.
 pub table Species | sight: Int | ceiling: Height | patience: Size {
   eagle           | 9          | 26              | 12
+  hawk            | 7          | 17              | 10
+  crow            | 5          | 11              | 9
   pigeon          | 7          | 7               | 12
 }
 
@@ -16,6 +18,10 @@ pub table Want | speed: Int {
   glide        | 1
   climb        | 1
   descend      | 2
+  hunt         | 2
+  shelter      | 2
+  mob          | 2
+  escape       | 1
 }
 
 // A bird flies to `target`, and the aim is done once it has spent `turns` turns there.

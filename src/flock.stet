@@ -7,6 +7,8 @@ import ./space { Direction, Spot }
 
 table species_for(mark: u8) -> Species? {
   'e' or 'E' => :eagle
+  'h' or 'H' => :hawk
+  'c'        => :crow
   'p'        => :pigeon
   else       => none
 }

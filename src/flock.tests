@@ -50,3 +50,26 @@ test "at the top of one thermal, an eagle moves on to a taller one" {
 test "an eagle doesn't find rising air behind a cloud" {
   expect columns("...T\nE.~", :eagle, 9).all(x => x == 0)
 }
+
+test "a crow stays home until it sees a hawk" {
+  expect columns("c.....H", :crow, 2) == [0, 0]
+  expect columns("c..~.H", :crow, 2) == [0, 0]
+  expect columns("c....H", :crow, 2) == [2, 4]
+}
+
+test "a hawk with a crow at its tail climbs to its ceiling, beside rising air" {
+  route = path("......T" + "\n.".repeat(19) + "\ncH", :hawk, 21)
+  expect route[0] == (2, 1) and route[16..].all(spot => spot == (5, 17))
+}
+
+test "a crow keeps within a hop of the hawk, up to its own ceiling" {
+  crows = path("cH", :crow, 13)
+  hawks = path("cH", :hawk, 13)
+  for turn in 0..12 { expect hawks[turn].1 - crows[turn].1 <= 1 }
+  expect crows[12].1 == 11
+}
+
+test "a hawk hunts a pigeon in the open, which bolts for its loft" {
+  expect columns("p....g...H", :hawk, 4) == [9, 9, 7, 5]
+  expect columns("p....g...H", :pigeon, 5) == [1, 2, 3, 1, 0]
+}

@@ -2,15 +2,22 @@
 // act on anything else.
 import ./bird { Aim, Bird }
 import ./sight { Sighting, Thing }
-import ./space { Spot }
+import ./space { Column, Spot }
 
 const meal_turns = 2
 const loft_turns = 2
 const eyrie_turns = 3
+const hover_turns = 4
+const sulk_turns = 6
+
+// How near a hawk comes before a pigeon bolts.
+const fright_distance = 4
 
 pub fn choose(bird: Bird, seen: [Sighting]) -> Aim {
   match bird.species {
     :eagle => eagle(bird, seen)
+    :hawk => hawk(bird, seen)
+    :crow => crow(bird, seen)
     :pigeon => pigeon(bird, seen)
   }
 }
@@ -19,10 +26,19 @@ fn nearest(bird: Bird, seen: [Sighting], thing: Thing) -> Spot? {
   seen.filter(sighting => sighting.thing == thing).min_by(found => bird.at.distance(found.at))?.at
 }
 
+fn is_within(bird: Bird, seen: [Sighting], thing: Thing, distance: Int) -> Bool {
+  seen.any(sighting => sighting.thing == thing and bird.at.distance(sighting.at) <= distance)
+}
+
 fn keep_watch(bird: Bird) -> Aim { Aim { want: :watch, target: bird.home } }
 
-// A pigeon goes to and fro between its loft and the nearest grain.
+// A pigeon goes to and fro between its loft and the nearest grain, and bolts for the loft if a hawk
+// comes near.
 fn pigeon(bird: Bird, seen: [Sighting]) -> Aim {
+  if is_within(bird, seen, :bird(:hawk), fright_distance) {
+    return Aim { want: :shelter, target: bird.home, turns: loft_turns }
+  }
+
   if not bird.aim.is_done() { return bird.aim }
   if bird.aim.want is :grain {
     return Aim { want: :roost, target: bird.home, turns: loft_turns }
@@ -30,6 +46,36 @@ fn pigeon(bird: Bird, seen: [Sighting]) -> Aim {
 
   grain = nearest(bird, seen, :grain) else return keep_watch(bird)
   Aim { want: :grain, target: grain, turns: meal_turns }
+}
+
+fn crow(bird: Bird, seen: [Sighting]) -> Aim {
+  intruder = nearest(bird, seen, :bird(:hawk)) else return keep_watch(bird)
+  Aim { want: :mob, target: intruder }
+}
+
+// A hawk hunts until a crow is at its tail, and then thinks of nothing but getting away.
+fn hawk(bird: Bird, seen: [Sighting]) -> Aim {
+  if bird.aim.want is :escape and not bird.aim.is_done() { return bird.aim }
+  if is_within(bird, seen, :bird(:crow), 1) {
+    return Aim { want: :escape, target: refuge(bird, seen), turns: hover_turns }
+  }
+
+  if not bird.aim.is_done() { return bird.aim }
+
+  // It always misses a pigeon.
+  if is_within(bird, seen, :bird(:pigeon), 1) {
+    return Aim { want: :roost, target: bird.home, turns: sulk_turns }
+  }
+
+  prey = nearest(bird, seen, :bird(:pigeon)) else return keep_watch(bird)
+  Aim { want: :hunt, target: prey }
+}
+
+// A hawk escapes as high as it can go, beside the nearest rising air if it sees any.
+fn refuge(bird: Bird, seen: [Sighting]) -> Spot {
+  lifts = seen.filter(sighting => sighting.thing is :rising_air(_))
+  lift = lifts.min_by(found => bird.at.distance(found.at))?.at else bird.at
+  Spot { x: Column(lift.x + (bird.at.x - lift.x).sign()), y: bird.species.ceiling }
 }
 
 // An eagle takes the nearest rising air that goes higher than it is. When it sees none, it goes

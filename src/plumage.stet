@@ -4,16 +4,22 @@ import ./bird { Bird, Species }
 
 pub table color(species: Species) -> Color {
   :eagle  => :rgb(255, 255, 255)
+  :hawk   => :rgb(240, 128, 84)
+  :crow   => :rgb(110, 214, 190)
   :pigeon => :rgb(176, 170, 232)
 }
 
 pub table title(species: Species) -> Str {
   :eagle  => "Eagle"
+  :hawk   => "Hawk"
+  :crow   => "Crow"
   :pigeon => "Pigeon"
 }
 
 pub table letter(species: Species) -> Str {
   :eagle  => "E"
+  :hawk   => "H"
+  :crow   => "c"
   :pigeon => "p"
 }
 
@@ -21,6 +27,10 @@ pub fn activity(bird: Bird) -> Text {
   has_arrived = bird.at == bird.aim.target
   match bird.aim.want {
     :watch => if has_arrived { "keeps watch" } else { "heads home" }
+    :hunt => "hunts a pigeon"
+    :shelter => if has_arrived { "hides from a hawk" } else { "flees a hawk" }
+    :mob => "chases a hawk"
+    :escape => if has_arrived { "hovers" } else { "flees a crow" }
     :glide => "seeks rising air"
     :climb => if has_arrived { "tops its climb" } else { "climbs to {bird.aim.target.y}" }
     :roost | :descend => if has_arrived { "rests" } else { "heads home" }

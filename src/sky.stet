@@ -19,17 +19,17 @@ pub table Tile | is_perch: Bool {
 }
 
 table tile_for(mark: u8) -> Tile? {
-  '.' or 'w' or 'T' or 'E' => :air
-  '=' or 'e'               => :ledge
-  'Y'                      => :branch
-  '&'                      => :leaves
-  '|'                      => :trunk
-  '#'                      => :wall
-  '^'                      => :rock
-  '~'                      => :cloud
-  'g'                      => :grain
-  'p'                      => :loft
-  else                     => none
+  '.' or 'w' or 'T' or 'E' or 'H' => :air
+  '=' or 'e' or 'h'               => :ledge
+  'Y' or 'c'                      => :branch
+  '&'                             => :leaves
+  '|'                             => :trunk
+  '#'                             => :wall
+  '^'                             => :rock
+  '~'                             => :cloud
+  'g'                             => :grain
+  'p'                             => :loft
+  else                            => none
 }
 
 pub type Sky {
