@@ -18,6 +18,7 @@ pub table Want | speed: Int {
   glide        | 1
   climb        | 1
   descend      | 2
+  stoop        | 2
   hunt         | 2
   shelter      | 2
   mob          | 2

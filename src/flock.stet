@@ -19,9 +19,20 @@ pub fn from_map(map: Str) -> List<Bird> {
   birds.sorted_by(bird => Int(bird.species))
 }
 
+// The wren, when she's out in the open or taunting, and the bird that she's on.
+pub data Exposure { at: Spot, carrier: Size? }
+
+// A bird can't see its own back.
+pub fn shown_to(exposure: Exposure?, index: Int) -> Spot? {
+  if exposure is some(wren) and wren.carrier != index { wren.at } else { none }
+}
+
 // The birds all choose before any of them moves.
-pub fn fly(sky: Sky, edit flock: List<Bird>) {
-  aims = flock.map(bird => needs.choose(bird, sight.look(sky, bird, flock)))
+pub fn fly(sky: Sky, edit flock: List<Bird>, exposure: Exposure? = none) {
+  aims = List.filled_by(flock.size, index => {
+    needs.choose(flock[index], sight.look(sky, flock[index], flock, shown_to(exposure, index)))
+  })
+
   for index, aim in aims { flock[index] = pursue(sky, flock[index], aim, flock) }
 }
 

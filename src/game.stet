@@ -5,15 +5,18 @@ import ./sky { Sky, spots_marked, thin_air }
 import ./space { Direction, Spot }
 import ./suspicion { Suspicion }
 
+// What a taunt adds to a carrier's suspicion, where any other turn adds one.
+pub const taunt_suspicion = 3
+
 pub type Wingbeats = Int where 0 <= it <= 5
 pub type Place = perched | airborne | aboard(Size)  // by the index of the bird
 pub data Wren { at: Spot, place: Place, wingbeats: Wingbeats }
 
-// In the open air, resting is falling.
-pub type Action = flap(Direction) | rest
+// In the open air, resting is falling. A taunt shows her to other birds for one turn.
+pub type Action = flap(Direction) | rest | taunt
 
-pub type Ending = crowned
-pub type Refusal = game_over | no_wingbeats | edge_of_sky
+pub type Ending = crowned | caught
+pub type Refusal = game_over | no_wingbeats | edge_of_sky | already_in_view
 
 pub type Game {
   pub readonly sky: Frozen<Sky>,
@@ -44,11 +47,18 @@ pub fn Wren.carrier(self) -> Size? {
 
 pub fn Wren.can_recover(self) -> Bool { @place is not :airborne and @at.y < thin_air }
 
+// On a perch or a bird she's hidden, unless she taunts.
+fn Wren.exposure(self, action: Action) -> flock.Exposure? {
+  if @place is not :airborne and action is not :taunt { return none }
+  flock.Exposure { at: @at, carrier: @carrier() }
+}
+
 pub fn Game.refusal(self, action: Action) -> Refusal? {
   match action {
     _ if @ending is not none => :game_over
     :flap(_) if @wren.wingbeats == 0 => :no_wingbeats
     :flap(direction) if @wren.at.step(direction) is none => :edge_of_sky
+    :taunt if @wren.place is :airborne => :already_in_view
     else => none
   }
 }
@@ -64,9 +74,15 @@ pub fn Game.play(edit self, action: Action) {
   }
 
   @meet_bird()
-  @fly_birds()
+  exposure = @wren.exposure(action)
+  @fly_birds(exposure)
+  if exposure is not none and @is_struck() {
+    @ending = :caught
+    return
+  }
+
   @meet_bird()
-  @update_suspicion()
+  @update_suspicion(if action is :taunt { taunt_suspicion } else { 1 })
 }
 
 fn Game.act(edit self, action: Action) {
@@ -79,6 +95,7 @@ fn Game.act(edit self, action: Action) {
       if @wren.can_recover() and @wren.wingbeats < @max_wingbeats { @wren.wingbeats += 1 }
       if @wren.place is :airborne { @move_wren(:down) }
     }
+    :taunt => {}
   }
 }
 
@@ -94,16 +111,20 @@ fn Game.meet_bird(edit self) {
   if not @suspicions[index].is_wary { @wren.place = :aboard(index) }
 }
 
-fn Game.fly_birds(edit self) {
-  flock.fly(@sky, edit @birds)
+fn Game.is_struck(self) -> Bool {
+  @wren.carrier() is none and @birds.any(bird => bird.at == @wren.at and bird.aim.want is :stoop)
+}
+
+fn Game.fly_birds(edit self, exposure: flock.Exposure?) {
+  flock.fly(@sky, edit @birds, exposure)
   if @wren.place is :aboard(index) { @wren.at = @birds[index].at }
 }
 
 // A carrier that notices her shakes her off.
-fn Game.update_suspicion(edit self) {
+fn Game.update_suspicion(edit self, amount: Size) {
   carrier = @wren.carrier()
   for index in 0..@suspicions.size {
-    if carrier == index { @suspicions[index].grow(1) } else { @suspicions[index].fade() }
+    if carrier == index { @suspicions[index].grow(amount) } else { @suspicions[index].fade() }
   }
 
   if carrier is some(index) and @suspicions[index].is_wary { @wren.place = footing(@sky, @wren.at) }

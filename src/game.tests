@@ -86,3 +86,40 @@ test "nothing moves after the end" {
   won = [right] + rests(5) + [up]
   expect after(short_climb, won + rests(3)).wren == after(short_climb, won).wren
 }
+
+test "a hawk ignores a hidden wren, and dives at the spot where she taunted" {
+  expect after("w......H", rests(3)).birds[0].at.x == 7
+  expect after("w......H", [:taunt, :rest]).birds[0].at.x == 3
+  expect after("w.......H", [:taunt, :rest]).birds[0].at.x == 8
+}
+
+test "a cloud hides a taunt" { expect after("w..~..H", [:taunt]).birds[0].at.x == 6 }
+
+test "a hawk catches her in the open, or as she taunts" {
+  expect after("w..H", [up, up]).ending == :caught
+  expect after("w..H", [:taunt, :taunt]).ending == :caught
+}
+
+test "if she hides again in time, she boards the hawk that came for her" {
+  game = after("w..H", [:taunt, :rest])
+  expect game.ending is none and game.wren.place == :aboard(0)
+}
+
+test "a taunt isn't rest, and her carrier feels it but doesn't see it" {
+  game = after("wH", [right, :taunt])
+  expect game.wren.wingbeats == 2 and game.suspicions[0].count == 4
+  expect game.birds[0].aim.want == :watch
+}
+
+test "a taunt that overfills the count stops it at full, and she's noticed" {
+  game = after("wp", [right] + rests(10) + [Action.taunt])
+  expect game.suspicions[0].count == 12 and game.wren.place == :perched
+}
+
+test "a taunt can draw a hawk into a crow's sight, and start a chase" {
+  map = "........H\n.\n.\n.\ncw"
+  expect after(map, rests(5)).birds.all(bird => bird.aim.want is :watch)
+
+  chase = after(map, [Action.taunt] + rests(4))
+  expect chase.birds.map(bird => bird.aim.want) == [:escape, :mob]
+}

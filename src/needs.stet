@@ -7,6 +7,7 @@ import ./space { Column, Spot }
 const meal_turns = 2
 const loft_turns = 2
 const eyrie_turns = 3
+const search_turns = 2
 const hover_turns = 4
 const sulk_turns = 6
 
@@ -58,6 +59,10 @@ fn hawk(bird: Bird, seen: [Sighting]) -> Aim {
   if bird.aim.want is :escape and not bird.aim.is_done() { return bird.aim }
   if is_within(bird, seen, :bird(:crow), 1) {
     return Aim { want: :escape, target: refuge(bird, seen), turns: hover_turns }
+  }
+
+  if nearest(bird, seen, :wren) is some(wren) {
+    return Aim { want: :stoop, target: wren, turns: search_turns }
   }
 
   if not bird.aim.is_done() { return bird.aim }

@@ -27,6 +27,7 @@ pub fn activity(bird: Bird) -> Text {
   has_arrived = bird.at == bird.aim.target
   match bird.aim.want {
     :watch => if has_arrived { "keeps watch" } else { "heads home" }
+    :stoop => if has_arrived { "looks for you" } else { "dives at you!" }
     :hunt => "hunts a pigeon"
     :shelter => if has_arrived { "hides from a hawk" } else { "flees a hawk" }
     :mob => "chases a hawk"

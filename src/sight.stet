@@ -3,7 +3,7 @@ import ./bird { Bird, Species }
 import ./sky { Sky }
 import ./space { Column, Height, Spot }
 
-pub type Thing = bird(Species) | grain | rising_air(top: Height)
+pub type Thing = bird(Species) | wren | grain | rising_air(top: Height)
 pub data Sighting { thing: Thing, at: Spot }
 
 // The cell nearest to the point that's `step` steps along a straight line.
@@ -31,8 +31,10 @@ pub fn can_see(sky: Sky, bird: Bird, spot: Spot) -> Bool {
 // A pigeon in its loft is under cover.
 fn is_in_the_open(bird: Bird) -> Bool { bird.species is not :pigeon or bird.at != bird.home }
 
-pub fn look(sky: Sky, bird: Bird, flock: [Bird]) -> List<Sighting> {
+// `wren` is where she is, if she's showing herself to this bird.
+pub fn look(sky: Sky, bird: Bird, flock: [Bird], wren: Spot?) -> List<Sighting> {
   var things = sky.grain.map(at => Sighting { thing: :grain, at })
+  if wren is some(at) { things.push(Sighting { thing: :wren, at }) }
   for top in sky.thermals {
     level = Spot { x: top.x, y: min(top.y, bird.at.y) }
     things.push(Sighting { thing: :rising_air(top.y), at: level })

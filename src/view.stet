@@ -24,13 +24,15 @@ table action_for(key: Key) -> Action? {
   :char('x') or :char('2') or :down      => :flap(:down)
   :char('c') or :char('3') or :page_down => :flap(:down_right)
   :char('s') or :char('5') or :char(' ') => :rest
+  :char('t') or :char('0')               => :taunt
   else                                   => none
 }
 
 table explain(refusal: Refusal) -> Str {
-  :game_over    => "This flight is over."
-  :no_wingbeats => "You have no wingbeats left."
-  :edge_of_sky  => "You can't fly that way."
+  :game_over       => "This flight is over."
+  :already_in_view => "You're in plain view already."
+  :no_wingbeats    => "You have no wingbeats left."
+  :edge_of_sky     => "You can't fly that way."
 }
 
 // This runs again after every key or timer, so change the state only inside a handler.
@@ -80,10 +82,12 @@ fn draw_game(edit page: Frame, app: App) {
   )
   if game.ending is some(:crowned) {
     page.put(1, footer, "The wren goes higher! The birds have their ruler.", on_ink(gold))
+  } else if game.ending is some(:caught) {
+    page.put(1, footer, "The hawk has you.", on_ink(scenery.alarm))
   } else if app.refusal is some(refusal) {
     page.put(1, footer, explain(refusal), on_ink(pale))
   }
 
-  keys = "qwe a d zxc flap  space rest  esc quit"
+  keys = "qwe a d zxc flap  space rest  t taunt  esc quit"
   page.put(1, footer + 2, keys, on_ink(muted))
 }
