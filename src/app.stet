@@ -1,29 +1,11 @@
 // What the player is doing. This module knows nothing about the screen.
 import ./game { Action, Game, Refusal }
+import ./levels { Level }
 
-const barnyard = """
-  ..........T........
-  ...................
-  ...................
-  ...................
-  ...................
-  ...................
-  ...................
-  ...................
-  ..............e....
-  .............^^^...
-  .............^^^^..
-  ......==p....^^^^..
-  ......###...^^^^^..
-  .&&&..###...^^^^^^.
-  &&Y&&.###...^^^^^^.
-  .&|&..###==^^^^^^^.
-  ..|...#####^^^^^^^^
-  ..|...#####^^^^^^^^
-  w.|.g.#####^^^^^^^^
-  """
+pub type LevelIndex = Int where 0 <= it < levels.all.size
 
 pub type App {
+  pub readonly level_index: LevelIndex = 0,
   pub readonly game: Game,
   // Why the last key did nothing.
   pub readonly refusal: Refusal? = none,
@@ -31,7 +13,20 @@ pub type App {
   pub readonly beat: Size = 0,
 }
 
-pub fn App.new() -> App { App { game: Game(barnyard, 3) } }
+pub fn App.new() -> App { App { game: levels.all[0].start() } }
+
+pub fn App.level(self) -> Level { levels.all[@level_index] }
+
+pub fn App.restart(edit self) {
+  @game = @level().start()
+  @refusal = none
+}
+
+// After the last sky comes the first.
+pub fn App.change_sky(edit self, step: Int) {
+  @level_index = (@level_index + step).floor_mod(levels.all.size)
+  @restart()
+}
 
 pub fn App.play(edit self, action: Action) {
   @refusal = @game.refusal(action)

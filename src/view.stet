@@ -5,6 +5,7 @@ import ./app { App }
 import ./game { Action, Refusal }
 import ./picture
 import ./roster
+import ./route
 import ./scenery { dark_frame, gold, ink, muted, on_ink, pale }
 import ./space
 
@@ -14,18 +15,20 @@ const header_rows = 1
 const footer_rows = 3
 const beat_time = 400ms
 
+// The number pad and the arrows fly as the letters around S do.
 table action_for(key: Key) -> Action? {
-  :char('q') or :char('7') or :home      => :flap(:up_left)
-  :char('w') or :char('8') or :up        => :flap(:up)
-  :char('e') or :char('9') or :page_up   => :flap(:up_right)
-  :char('a') or :char('4') or :left      => :flap(:left)
-  :char('d') or :char('6') or :right     => :flap(:right)
-  :char('z') or :char('1') or :end       => :flap(:down_left)
-  :char('x') or :char('2') or :down      => :flap(:down)
-  :char('c') or :char('3') or :page_down => :flap(:down_right)
-  :char('s') or :char('5') or :char(' ') => :rest
-  :char('t') or :char('0')               => :taunt
-  else                                   => none
+  :char('7') or :home      => :flap(:up_left)
+  :char('8') or :up        => :flap(:up)
+  :char('9') or :page_up   => :flap(:up_right)
+  :char('4') or :left      => :flap(:left)
+  :char('6') or :right     => :flap(:right)
+  :char('1') or :end       => :flap(:down_left)
+  :char('2') or :down      => :flap(:down)
+  :char('3') or :page_down => :flap(:down_right)
+  :char('5') or :char(' ') => :rest
+  :char('0')               => :taunt
+  :char(letter)            => route.action_for(letter)
+  else                     => none
 }
 
 table explain(refusal: Refusal) -> Str {
@@ -48,8 +51,13 @@ pub fn show(edit app: App) {
 }
 
 fn press(edit app: App, key: Key) {
-  if key is :escape { ui.quit() }
-  if action_for(key) is some(action) { app.play(action) }
+  match key {
+    :escape => ui.quit()
+    :char('r') => app.restart()
+    :char('n') => app.change_sky(1)
+    :char('p') => app.change_sky(-1)
+    else => if action_for(key) is some(action) { app.play(action) }
+  }
 }
 
 // Centers the game on the terminal.
@@ -73,6 +81,8 @@ fn draw_game(edit page: Frame, app: App) {
   wingbeats = "◆".repeat(game.wren.wingbeats) + "◇".repeat(game.max_wingbeats - game.wren.wingbeats)
   page.put(1, 0, "Wingbeats {wingbeats}", Style { color: gold, background: ink, bold: true })
 
+  page.put(24, 0, "{app.level_index + 1}. {app.level().name}", on_ink(pale))
+
   footer = page.rows - footer_rows
   page.put_frame(0, header_rows, picture.draw(game, footer - header_rows, app.beat))
   page.put_frame(
@@ -88,6 +98,7 @@ fn draw_game(edit page: Frame, app: App) {
     page.put(1, footer, explain(refusal), on_ink(pale))
   }
 
-  keys = "qwe a d zxc flap  space rest  t taunt  esc quit"
+  page.put(1, footer + 1, app.level().tip, on_ink(muted))
+  keys = "qwe a d zxc flap  space rest  t taunt  r retry  n next  esc quit"
   page.put(1, footer + 2, keys, on_ink(muted))
 }

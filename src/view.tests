@@ -28,6 +28,12 @@ test "the pigeon leaves its loft when time passes" {
 }
 
 test "a carrier's suspicion is shown" {
-  screen = screen_after("ddd d" + " ".repeat(4))
+  screen = screen_after("d" + " ".repeat(8))
   expect screen.contains("«p»") and screen.contains("Pigeon") and screen.contains("3/12")
+}
+
+test "n and p go round the skies, and r starts one again" {
+  expect screen_after("n").contains("2. The Rookery")
+    and screen_after("p").contains("5. The Crowning")
+  expect screen_after("nww r") == screen_after("n")
 }

@@ -1,0 +1,39 @@
+import ./route
+
+test "every sky can be won by its route" {
+  level = all[each(0..all.size)]
+  var game = level.start()
+  for action in route.actions(level.route) {
+    expect game.refusal(action) is none
+    game.play(action)
+  }
+
+  expect game.ending == :crowned
+}
+
+test "left alone, the birds start no chase, and an eagle keeps reaching the summit" {
+  var game = all[each(0..all.size)].start(), since_summit = 0
+  for _ in 0..500 {
+    game.play(:rest)
+    since_summit = if game.birds.any(bird => bird.at.y == game.sky.summit) {
+      0
+    } else {
+      since_summit + 1
+    }
+
+    expect since_summit < 30 and game.birds.all(bird => bird.aim.want is not :mob)
+  }
+}
+
+test "after the barnyard, each route rides a hawk that a crow has put to flight" {
+  level = all[each(1..all.size)]
+  var game = level.start(), has_ridden = false
+  for action in route.actions(level.route) {
+    game.play(action)
+    if game.wren.carrier() is some(index) and game.birds[index].aim.want is :escape {
+      has_ridden = true
+    }
+  }
+
+  expect has_ridden
+}
