@@ -1,8 +1,11 @@
 // Draws a game: the scenery, and then whatever flies in front of it.
-import extra/tui { Frame, Style }
+import extra/tui { Color, Frame, Style }
+import ./bird { Bird, Species }
+import ./forecast
 import ./game { Game }
 import ./plumage
-import ./scenery { backdrop, gold, ink, muted }
+import ./scenery { backdrop, badge, gold, muted, on_ink }
+import ./sight { can_see }
 import ./sky { thin_air }
 import ./space { Spot }
 
@@ -10,11 +13,17 @@ const cell_width = 3
 const ruler_width = 3
 pub const width = ruler_width + cell_width * space.columns
 
+// How many turns are marked for every bird, and for her carrier or the bird that's watched.
+const short_forecast = 3
+const long_forecast = 9
+
+fn left_edge(spot: Spot) -> Int { ruler_width + cell_width * spot.x }
+
 // A frame, and the height that its first row shows.
 type Camera { frame: Frame, top: Int }
 
 fn Camera.put(edit self, spot: Spot, glyphs: Str, style: Style) {
-  @frame.put(ruler_width + cell_width * spot.x, @top - spot.y, glyphs, style)
+  @frame.put(left_edge(spot), @top - spot.y, glyphs, style)
 }
 
 // Keeps the wren a little below the middle, since what matters is mostly above her.
@@ -25,30 +34,65 @@ fn top_height(game: Game, rows: Size) -> Int {
   )
 }
 
-pub fn draw(game: Game, rows: Size, beat: Size) -> Frame {
+pub fn draw(game: Game, watched: Size?, rows: Size, beat: Size) -> Frame {
   var camera = Camera { frame: Frame.new((width, rows)), top: top_height(game, rows) }
-  draw_scenery(edit camera, game, beat)
-  draw_birds(edit camera, game)
+  marks = forecast_marks(game, watched)
+  for y in 0..space.rows {
+    draw_ruler(edit camera, y, is_wrens: y == game.wren.at.y)
+    for x in 0..space.columns {
+      spot = Spot { x, y }
+      var sprite = backdrop(game.sky, spot, beat)
+      if watched is some(index) and can_see(game.sky, game.birds[index], spot) { sprite.light_up() }
+      camera.put(spot, sprite.glyphs, sprite.style)
+      if marks.get(spot) is some(mark) {
+        draw_mark(edit camera, spot, mark, sprite.style.background)
+      }
+    }
+  }
+
+  for bird in game.birds { draw_bird(edit camera, game, bird) }
   draw_wren(edit camera, game)
   camera.frame
 }
 
-fn draw_scenery(edit camera: Camera, game: Game, beat: Size) {
-  for y in 0..space.rows {
-    color = if y == game.wren.at.y { gold } else { muted }
-    ruler = "{y}".pad_start(2) + if y < thin_air { "│" } else { "┊" }
-    camera.frame.put(0, camera.top - y, ruler, Style { color, background: ink })
-    for x in 0..space.columns {
-      sprite = backdrop(game.sky, Spot { x, y }, beat)
-      camera.put(Spot { x, y }, sprite.glyphs, sprite.style)
-    }
-  }
+fn draw_ruler(edit camera: Camera, y: Int, is_wrens: Bool) {
+  label = "{y}".pad_start(2) + if y < thin_air { "│" } else { "┊" }
+  camera.frame.put(0, camera.top - y, label, on_ink(if is_wrens { gold } else { muted }))
 }
 
-fn draw_birds(edit camera: Camera, game: Game) {
-  for bird in game.birds {
-    style = Style { color: ink, background: plumage.color(bird.species), bold: true }
-    camera.put(bird.at, plumage.glyphs(bird, game.sky.is_perch(bird.at)), style)
+// Says that a bird will reach a cell in this many turns.
+data Mark { turns: Int, species: Species }
+
+// Where two birds will cross, the one that comes first is marked.
+fn forecast_marks(game: Game, watched: Size?) -> Map<Spot, Mark> {
+  var marks = Map<Spot, Mark>()
+  for turn, future in forecast.turns_ahead(game, long_forecast) {
+    for index, bird in future.birds {
+      if turn < short_forecast or watched == index or game.wren.carrier() == index {
+        _ = marks.get_or_insert(bird.at, Mark { turns: turn + 1, species: bird.species })
+      }
+    }
+  }
+
+  marks
+}
+
+fn draw_mark(edit camera: Camera, spot: Spot, mark: Mark, background: Color) {
+  style = Style { color: plumage.color(mark.species), background, bold: true }
+  camera.frame.put(left_edge(spot) + 1, camera.top - spot.y, "{mark.turns}", style)
+}
+
+// A bird that's out of the frame is an arrow at its edge.
+fn draw_bird(edit camera: Camera, game: Game, bird: Bird) {
+  color = plumage.color(bird.species)
+  row = camera.top - bird.at.y
+  letter = plumage.letter(bird.species)
+  if row < 0 {
+    camera.frame.put(left_edge(bird.at), 0, "▴{letter}▴", on_ink(color))
+  } else if row >= camera.frame.rows {
+    camera.frame.put(left_edge(bird.at), camera.frame.rows - 1, "▾{letter}▾", on_ink(color))
+  } else {
+    camera.put(bird.at, plumage.glyphs(bird, game.sky.is_perch(bird.at)), badge(color))
   }
 }
 
@@ -59,5 +103,5 @@ fn draw_wren(edit camera: Camera, game: Game) {
     :aboard(index) => "«{plumage.letter(game.birds[index].species)}»"
   }
 
-  camera.put(game.wren.at, glyphs, Style { color: ink, background: gold, bold: true })
+  camera.put(game.wren.at, glyphs, badge(gold))
 }

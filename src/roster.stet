@@ -2,23 +2,20 @@
 import extra/tui { Frame, Style }
 import ./game { Game }
 import ./plumage
-import ./scenery { dark_frame, gold, ink, muted, on_ink, pale }
+import ./scenery { badge, dark_frame, gold, muted, on_ink, pale }
 import ./suspicion { Suspicion }
 
 const rows_per_bird = 3
 
-pub fn draw(game: Game, size: (Int, Int)) -> Frame {
+pub fn draw(game: Game, watched: Size?, size: (Int, Int)) -> Frame {
   var frame = dark_frame(size)
   for index, bird in game.birds {
     row = index * rows_per_bird
     color = plumage.color(bird.species)
-    frame.put(1, row, plumage.glyphs(bird, true), Style {
-      color: ink,
-      background: color,
-      bold: true,
-    })
+    frame.put(1, row, plumage.glyphs(bird, true), badge(color))
 
     frame.append(" {plumage.title(bird.species)} ↑{bird.at.y}", on_ink(color))
+    if watched == index { frame.put(0, row, "▸", on_ink(color)) }
     frame.put(1, row + 1, plumage.activity(bird), on_ink(pale))
     draw_suspicion(edit frame, row + 2, game.suspicions[index], game.wren.carrier() == index)
   }

@@ -11,6 +11,8 @@ pub const muted = Color.rgb(140, 152, 180)
 
 pub fn on_ink(color: Color) -> Style { Style { color, background: ink } }
 
+pub fn badge(color: Color) -> Style { Style { color: ink, background: color, bold: true } }
+
 pub fn dark_frame(size: (Int, Int)) -> Frame {
   var frame = Frame.new(size)
   for row in 0..frame.rows { frame.put(0, row, " ".repeat(frame.columns), on_ink(pale)) }
@@ -18,6 +20,17 @@ pub fn dark_frame(size: (Int, Int)) -> Frame {
 }
 
 pub data Sprite { glyphs: Text, style: Style }
+
+// Shows that a cell is in a bird's sight. The dot is for a terminal that has no colors.
+pub fn Sprite.light_up(edit self) {
+  if @style.background is :rgb(red, green, blue) {
+    @style.background = :rgb(lighter(red), lighter(green), lighter(blue))
+  }
+
+  if @glyphs == "   " { @glyphs = " · " }
+}
+
+fn lighter(level: u8) -> u8 { level + (255 - level) / 7 }
 
 fn sprite(glyphs: Str, color: Color, background: Color) -> Sprite {
   Sprite { glyphs, style: Style { color, background } }

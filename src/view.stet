@@ -53,6 +53,7 @@ pub fn show(edit app: App) {
 fn press(edit app: App, key: Key) {
   match key {
     :escape => ui.quit()
+    :tab => app.watch_next()
     :char('r') => app.restart()
     :char('n') => app.change_sky(1)
     :char('p') => app.change_sky(-1)
@@ -84,11 +85,11 @@ fn draw_game(edit page: Frame, app: App) {
   page.put(24, 0, "{app.level_index + 1}. {app.level().name}", on_ink(pale))
 
   footer = page.rows - footer_rows
-  page.put_frame(0, header_rows, picture.draw(game, footer - header_rows, app.beat))
+  page.put_frame(0, header_rows, picture.draw(game, app.watched, footer - header_rows, app.beat))
   page.put_frame(
     picture.width,
     header_rows,
-    roster.draw(game, (screen_width - picture.width, footer - header_rows)),
+    roster.draw(game, app.watched, (screen_width - picture.width, footer - header_rows)),
   )
   if game.ending is some(:crowned) {
     page.put(1, footer, "The wren goes higher! The birds have their ruler.", on_ink(gold))
@@ -99,6 +100,6 @@ fn draw_game(edit page: Frame, app: App) {
   }
 
   page.put(1, footer + 1, app.level().tip, on_ink(muted))
-  keys = "qwe a d zxc flap  space rest  t taunt  r retry  n next  esc quit"
+  keys = "qwe a d zxc flap  space rest  t taunt  tab watch  r retry  n next  esc quit"
   page.put(1, footer + 2, keys, on_ink(muted))
 }

@@ -37,3 +37,26 @@ test "n and p go round the skies, and r starts one again" {
     and screen_after("p").contains("5. The Crowning")
   expect screen_after("nww r") == screen_after("n")
 }
+
+// Returns the three characters of a cell, while the ground is on the screen.
+fn cell(screen: Str, x: Int, y: Int) -> Text {
+  var glyphs = ""
+  for char in screen.lines()[20 - y].char_list()[3 + 3 * x..6 + 3 * x] { glyphs.push_char(char) }
+  glyphs
+}
+
+test "a bird arrives at each of its marks in that many turns" {
+  (turns, x, y) = each((1, 7, 6), (2, 6, 5), (3, 5, 4))
+  expect cell(screen_after(""), x, y) == " {turns} "
+  expect cell(screen_after(" ".repeat(turns)), x, y).contains("p")
+}
+
+test "tab shows more of one bird's flight and what it sees, and then of none" {
+  expect cell(screen_after(""), 4, 1) == "   " and cell(screen_after("\t\t"), 4, 1) == " 6 "
+  expect cell(screen_after("\t\t"), 1, 9) == " · " and cell(screen_after("\t\t"), 0, 9) == "   "
+  expect screen_after("\t\t\t") == screen_after("")
+}
+
+test "a bird above the screen is an arrow at its edge" {
+  expect screen_after("n" + " ".repeat(10)).contains("▴E▴")
+}
