@@ -40,7 +40,7 @@ const barnyard = Level {
 
 const rookery = Level {
   name: "The Rookery",
-  tip: "Taunt the hawk from the crow's tree. Ride the crow, then the hawk, to the ledge.",
+  tip: "Taunt the hawk from the crow's tree. Ride the chase up to the high ledge.",
   wingbeats: 4,
   route: "dddsssssssssss dseddss tasss esssssssss dssssss essssss w",
   map: """

@@ -1,6 +1,6 @@
 // How the birds look, and the words for what they're doing.
 import extra/tui { Color }
-import ./bird { Bird, Species }
+import ./bird { Aim, Bird, Species }
 
 pub table color(species: Species) -> Color {
   :eagle  => :rgb(255, 255, 255)
@@ -23,9 +23,9 @@ pub table letter(species: Species) -> Str {
   :pigeon => "p"
 }
 
-pub fn activity(bird: Bird) -> Text {
-  has_arrived = bird.at == bird.aim.target
-  match bird.aim.want {
+pub fn activity(bird: Bird, aim: Aim) -> Text {
+  has_arrived = bird.at == aim.target
+  match aim.want {
     :watch => if has_arrived { "keeps watch" } else { "heads home" }
     :stoop => if has_arrived { "looks for you" } else { "dives at you!" }
     :hunt => "hunts a pigeon"
@@ -33,7 +33,7 @@ pub fn activity(bird: Bird) -> Text {
     :mob => "chases a hawk"
     :escape => if has_arrived { "hovers" } else { "flees a crow" }
     :glide => "seeks rising air"
-    :climb => if has_arrived { "tops its climb" } else { "climbs to {bird.aim.target.y}" }
+    :climb => "climbs to {aim.target.y}"
     :roost | :descend => if has_arrived { "rests" } else { "heads home" }
     :grain => if has_arrived { "eats" } else { "heads for grain" }
   }

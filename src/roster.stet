@@ -1,5 +1,6 @@
-// The list beside the sky, with what each bird wants and how suspicious it is.
+// The list beside the sky, with what each bird will do next and how suspicious it is.
 import extra/tui { Frame, Style }
+import ./forecast
 import ./game { Game }
 import ./plumage
 import ./scenery { badge, dark_frame, gold, muted, on_ink, pale }
@@ -9,6 +10,7 @@ const rows_per_bird = 3
 
 pub fn draw(game: Game, watched: Size?, size: (Int, Int)) -> Frame {
   var frame = dark_frame(size)
+  next = forecast.after(game, :rest)
   for index, bird in game.birds {
     row = index * rows_per_bird
     color = plumage.color(bird.species)
@@ -16,7 +18,7 @@ pub fn draw(game: Game, watched: Size?, size: (Int, Int)) -> Frame {
 
     frame.append(" {plumage.title(bird.species)} ↑{bird.at.y}", on_ink(color))
     if watched == index { frame.put(0, row, "▸", on_ink(color)) }
-    frame.put(1, row + 1, plumage.activity(bird), on_ink(pale))
+    frame.put(1, row + 1, plumage.activity(bird, next.birds[index].aim), on_ink(pale))
     draw_suspicion(edit frame, row + 2, game.suspicions[index], game.wren.carrier() == index)
   }
 

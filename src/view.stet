@@ -1,8 +1,9 @@
 // What the screen shows, and what each key does.
 import extra/term_ui as ui
-import extra/tui { Frame, Key, Style }
+import extra/tui { Color, Frame, Key, Style }
+import ./advice { Advice }
 import ./app { App }
-import ./game { Action, Refusal }
+import ./game { Action }
 import ./picture
 import ./roster
 import ./route
@@ -31,11 +32,10 @@ table action_for(key: Key) -> Action? {
   else                     => none
 }
 
-table explain(refusal: Refusal) -> Str {
-  :game_over       => "This flight is over."
-  :already_in_view => "You're in plain view already."
-  :no_wingbeats    => "You have no wingbeats left."
-  :edge_of_sky     => "You can't fly that way."
+table tone_color(tone: advice.Tone) -> Color {
+  :calm   => pale
+  :chance => gold
+  :danger => scenery.alarm
 }
 
 // This runs again after every key or timer, so change the state only inside a handler.
@@ -91,14 +91,13 @@ fn draw_game(edit page: Frame, app: App) {
     header_rows,
     roster.draw(game, app.watched, (screen_width - picture.width, footer - header_rows)),
   )
-  if game.ending is some(:crowned) {
-    page.put(1, footer, "The wren goes higher! The birds have their ruler.", on_ink(gold))
-  } else if game.ending is some(:caught) {
-    page.put(1, footer, "The hawk has you.", on_ink(scenery.alarm))
-  } else if app.refusal is some(refusal) {
-    page.put(1, footer, explain(refusal), on_ink(pale))
+  said = if app.refusal is some(refusal) and game.ending is none {
+    Advice { tone: :danger, text: advice.explain(refusal) }
+  } else {
+    advice.advise(game)
   }
 
+  page.put(1, footer, said.text, on_ink(tone_color(said.tone)))
   page.put(1, footer + 1, app.level().tip, on_ink(muted))
   keys = "qwe a d zxc flap  space rest  t taunt  tab watch  r retry  n next  esc quit"
   page.put(1, footer + 2, keys, on_ink(muted))
