@@ -1,12 +1,17 @@
 // What the player is doing. This module knows nothing about the screen.
 import ./game { Action, Game, Refusal }
 import ./levels { Level }
+import ./route
 
 pub type LevelIndex = Int where 0 <= it < levels.all.size
 
 pub type App {
   pub readonly level_index: LevelIndex = 0,
   pub readonly game: Game,
+  // The actions that led to `game`.
+  pub readonly history: List<Action> = [],
+  // While the sky's route plays by itself, this is the flight that the player left to watch it.
+  paused_flight: List<Action>? = none,
   // The bird whose sight and whole forecast are shown.
   pub readonly watched: Size? = none,
   // Why the last key did nothing.
@@ -19,20 +24,31 @@ pub fn App.new() -> App { App { game: levels.all[0].start() } }
 
 pub fn App.level(self) -> Level { levels.all[@level_index] }
 
-pub fn App.restart(edit self) {
+// Nothing in a game is random, so its actions are enough to bring it back.
+fn App.replay(edit self, take actions: List<Action>) {
   @game = @level().start()
+  for action in actions { @game.play(action) }
+  @history = actions
   @refusal = none
-  @watched = none
+}
+
+pub fn App.restart(edit self) { @replay([]) }
+
+pub fn App.undo(edit self) {
+  var earlier = copy @history
+  if earlier.pop() is not none { @replay(earlier) }
 }
 
 // After the last sky comes the first.
 pub fn App.change_sky(edit self, step: Int) {
   @level_index = (@level_index + step).floor_mod(levels.all.size)
+  @watched = none
   @restart()
 }
 
 pub fn App.play(edit self, action: Action) {
   @refusal = @game.refusal(action)
+  if @refusal is none { @history.push(action) }
   @game.play(action)
 }
 
@@ -42,4 +58,20 @@ pub fn App.watch_next(edit self) {
   @watched = if next < @game.birds.size { next } else { none }
 }
 
-pub fn App.tick(edit self) { @beat += 1 }
+pub fn App.is_demonstrating(self) -> Bool { @paused_flight is not none }
+
+pub fn App.start_demonstration(edit self) {
+  @paused_flight = @history
+  @restart()
+}
+
+pub fn App.stop_demonstration(edit self) {
+  if @paused_flight.take() is some(actions) { @replay(actions) }
+}
+
+pub fn App.tick(edit self) {
+  @beat += 1
+  if @is_demonstrating() and route.actions(@level().route).get(@history.size) is some(action) {
+    @play(action)
+  }
+}

@@ -15,6 +15,7 @@ const min_rows = 24
 const header_rows = 1
 const footer_rows = 3
 const beat_time = 400ms
+const key_help = "qweadzxc flap  space rest  t taunt  tab watch  u undo  v show me  esc quit"
 
 // The number pad and the arrows fly as the letters around S do.
 table action_for(key: Key) -> Action? {
@@ -51,9 +52,12 @@ pub fn show(edit app: App) {
 }
 
 fn press(edit app: App, key: Key) {
+  if app.is_demonstrating() { return app.stop_demonstration() }
   match key {
     :escape => ui.quit()
     :tab => app.watch_next()
+    :char('u') | :backspace => app.undo()
+    :char('v') => app.start_demonstration()
     :char('r') => app.restart()
     :char('n') => app.change_sky(1)
     :char('p') => app.change_sky(-1)
@@ -78,27 +82,39 @@ fn draw(edit frame: Frame, app: App) {
 }
 
 fn draw_game(edit page: Frame, app: App) {
-  game = app.game
-  wingbeats = "◆".repeat(game.wren.wingbeats) + "◇".repeat(game.max_wingbeats - game.wren.wingbeats)
-  page.put(1, 0, "Wingbeats {wingbeats}", Style { color: gold, background: ink, bold: true })
-
-  page.put(24, 0, "{app.level_index + 1}. {app.level().name}", on_ink(pale))
-
   footer = page.rows - footer_rows
-  page.put_frame(0, header_rows, picture.draw(game, app.watched, footer - header_rows, app.beat))
-  page.put_frame(
-    picture.width,
-    header_rows,
-    roster.draw(game, app.watched, (screen_width - picture.width, footer - header_rows)),
-  )
-  said = if app.refusal is some(refusal) and game.ending is none {
-    Advice { tone: :danger, text: advice.explain(refusal) }
-  } else {
-    advice.advise(game)
+  rows = footer - header_rows
+  draw_header(edit page, app)
+  page.put_frame(0, header_rows, picture.draw(app.game, app.watched, rows, app.beat))
+  birds = roster.draw(app.game, app.watched, (screen_width - picture.width, rows))
+  page.put_frame(picture.width, header_rows, birds)
+
+  status = status_of(app)
+  page.put(1, footer, status.text, on_ink(tone_color(status.tone)))
+  page.put(1, footer + 1, app.level().tip, on_ink(muted))
+  page.put(1, footer + 2, key_help, on_ink(muted))
+}
+
+fn draw_header(edit page: Frame, app: App) {
+  left = app.game.wren.wingbeats
+  wingbeats = "◆".repeat(left) + "◇".repeat(app.game.max_wingbeats - left)
+  page.put(1, 0, "Wingbeats {wingbeats}", Style { color: gold, background: ink, bold: true })
+  page.put(20, 0, "{app.level_index + 1}. {app.level().name}", on_ink(pale))
+  page.put(44, 0, "♛ at {app.game.sky.summit + 1}", on_ink(gold))
+  page.put(picture.width + 1, 0, "Turn {app.history.size}", on_ink(muted))
+}
+
+fn status_of(app: App) -> Advice {
+  if app.is_demonstrating() {
+    return Advice {
+      tone: :chance,
+      text: "Here's one way to win. Any key goes back to your flight.",
+    }
   }
 
-  page.put(1, footer, said.text, on_ink(tone_color(said.tone)))
-  page.put(1, footer + 1, app.level().tip, on_ink(muted))
-  keys = "qwe a d zxc flap  space rest  t taunt  tab watch  r retry  n next  esc quit"
-  page.put(1, footer + 2, keys, on_ink(muted))
+  if app.refusal is some(refusal) and app.game.ending is none {
+    return Advice { tone: :danger, text: advice.explain(refusal) }
+  }
+
+  advice.advise(app.game)
 }

@@ -60,3 +60,25 @@ test "tab shows more of one bird's flight and what it sees, and then of none" {
 test "a bird above the screen is an arrow at its edge" {
   expect screen_after("n" + " ".repeat(10)).contains("▴E▴")
 }
+
+test "u takes back a turn, even the one that ended the flight" {
+  expect screen_after("dswu") == screen_after("ds") and screen_after("u") == screen_after("")
+  expect screen_after("wwwwu") == screen_after("ww")
+
+  all_but_last = "dsssssssssssssssdsssssswwssssssss"
+  expect screen_after(all_but_last + "w").contains("The wren goes higher!")
+  expect screen_after(all_but_last + "wu") == screen_after(all_but_last)
+}
+
+test "v plays a winning route, and any key brings back the player's own flight" {
+  var app = App.new()
+  press(edit app, :char('w'))
+  before = copy app.game.wren
+  press(edit app, :char('v'))
+  for _ in 0..100 { app.tick() }
+  expect app.game.ending == :crowned
+
+  press(edit app, :char('w'))
+  app.tick()
+  expect app.game.wren == before and app.history == [:flap(:up)]
+}
