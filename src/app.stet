@@ -6,6 +6,9 @@ import ./route
 pub type LevelIndex = Int where 0 <= it < levels.all.size
 
 pub type App {
+  pub is_reading_guide: Bool = true,
+  // The skies that the player has won since the program started.
+  pub readonly won: Set<LevelIndex> = Set(),
   pub readonly level_index: LevelIndex = 0,
   pub readonly game: Game,
   // The actions that led to `game`.
@@ -50,6 +53,7 @@ pub fn App.play(edit self, action: Action) {
   @refusal = @game.refusal(action)
   if @refusal is none { @history.push(action) }
   @game.play(action)
+  if @game.ending == :crowned and not @is_demonstrating() { @won.add(@level_index) }
 }
 
 // After the last bird, none is watched.

@@ -51,7 +51,7 @@ pub fn draw(game: Game, watched: Size?, rows: Size, beat: Size) -> Frame {
   }
 
   for bird in game.birds { draw_bird(edit camera, game, bird) }
-  draw_wren(edit camera, game)
+  if game.ending != :caught { draw_wren(edit camera, game) }
   camera.frame
 }
 
@@ -99,6 +99,7 @@ fn draw_bird(edit camera: Camera, game: Game, bird: Bird) {
 fn draw_wren(edit camera: Camera, game: Game) {
   glyphs = match game.wren.place {
     :perched => "(w)"
+    :airborne if game.ending == :crowned => "\\♛/"
     :airborne => "^w^"
     :aboard(index) => "«{plumage.letter(game.birds[index].species)}»"
   }

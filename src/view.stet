@@ -4,6 +4,8 @@ import extra/tui { Color, Frame, Key, Style }
 import ./advice { Advice }
 import ./app { App }
 import ./game { Action }
+import ./guide
+import ./levels
 import ./picture
 import ./roster
 import ./route
@@ -15,7 +17,7 @@ const min_rows = 24
 const header_rows = 1
 const footer_rows = 3
 const beat_time = 400ms
-const key_help = "qweadzxc flap  space rest  t taunt  tab watch  u undo  v show me  esc quit"
+const key_help = "qweadzxc flap  space rest  t taunt  tab watch  u undo  ? help  esc quit"
 
 // The number pad and the arrows fly as the letters around S do.
 table action_for(key: Key) -> Action? {
@@ -43,7 +45,7 @@ table tone_color(tone: advice.Tone) -> Color {
 pub fn show(edit app: App) {
   ui.intercept_keys(event => {
     :key(key, :plain) = event else return false
-    press(edit app, key)
+    press(edit app, if key is :char(letter) { :char(letter.lower_ascii()) } else { key })
     true
   })
 
@@ -52,9 +54,15 @@ pub fn show(edit app: App) {
 }
 
 fn press(edit app: App, key: Key) {
+  if app.is_reading_guide {
+    app.is_reading_guide = false
+    return
+  }
+
   if app.is_demonstrating() { return app.stop_demonstration() }
   match key {
     :escape => ui.quit()
+    :char('?') => app.is_reading_guide = true
     :tab => app.watch_next()
     :char('u') | :backspace => app.undo()
     :char('v') => app.start_demonstration()
@@ -76,7 +84,7 @@ fn draw(edit frame: Frame, app: App) {
   rows = min(frame.rows, header_rows + space.rows + footer_rows)
   var page = dark_frame((screen_width, rows))
 
-  draw_game(edit page, app)
+  if app.is_reading_guide { guide.draw(edit page) } else { draw_game(edit page, app) }
   frame = dark_frame((frame.columns, frame.rows))
   frame.put_frame((frame.columns - screen_width) / 2, (frame.rows - rows) / 2, page)
 }
@@ -88,6 +96,8 @@ fn draw_game(edit page: Frame, app: App) {
   page.put_frame(0, header_rows, picture.draw(app.game, app.watched, rows, app.beat))
   birds = roster.draw(app.game, app.watched, (screen_width - picture.width, rows))
   page.put_frame(picture.width, header_rows, birds)
+
+  if app.game.ending == :crowned and not app.is_demonstrating() { draw_crowning(edit page, app) }
 
   status = status_of(app)
   page.put(1, footer, status.text, on_ink(tone_color(status.tone)))
@@ -102,6 +112,31 @@ fn draw_header(edit page: Frame, app: App) {
   page.put(20, 0, "{app.level_index + 1}. {app.level().name}", on_ink(pale))
   page.put(44, 0, "♛ at {app.game.sky.summit + 1}", on_ink(gold))
   page.put(picture.width + 1, 0, "Turn {app.history.size}", on_ink(muted))
+}
+
+fn draw_crowning(edit page: Frame, app: App) {
+  crowns = List.filled_by(levels.all.size, index => if app.won.has(index) { "♛" } else { "·" })
+  verdict = if app.won.size == levels.all.size {
+    "Every sky is hers."
+  } else {
+    "The birds have their ruler."
+  }
+
+  lines = [
+    "",
+    "THE WREN GOES HIGHER",
+    verdict,
+    "Height {app.game.wren.at.y}, in {app.history.size} turns",
+    "",
+    crowns.join("  "),
+    "",
+  ]
+
+  width = 35
+  for index, line in lines {
+    centered = (" ".repeat((width - line.char_count()) / 2) + line).pad_end(width)
+    page.put((picture.width - width) / 2 + 2, 8 + index, centered, scenery.badge(gold))
+  }
 }
 
 fn status_of(app: App) -> Advice {

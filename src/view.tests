@@ -1,9 +1,9 @@
 // A Session runs the view with no terminal.
 
-// Returns the text on the screen after these keys are typed.
+// Returns the text on the screen after the guide is closed and these keys are typed.
 fn screen_after(keys: Str, size: (Int, Int) = (80, 24)) -> Text {
   var app = App.new(), session = ui.Session.new(size)
-  session.send_keys(keys)
+  session.send_keys("\r" + keys)
   frame = session.render((edit provider) => with ui.View = edit provider { show(edit app) })
   frame.text()
 }
@@ -72,13 +72,41 @@ test "u takes back a turn, even the one that ended the flight" {
 
 test "v plays a winning route, and any key brings back the player's own flight" {
   var app = App.new()
+  press(edit app, :enter)
   press(edit app, :char('w'))
   before = copy app.game.wren
   press(edit app, :char('v'))
   for _ in 0..100 { app.tick() }
-  expect app.game.ending == :crowned
+  expect app.game.ending == :crowned and app.won.is_empty()
 
   press(edit app, :char('w'))
   app.tick()
   expect app.game.wren == before and app.history == [:flap(:up)]
+}
+
+test "the key that closes the guide takes no turn" {
+  expect screen_after("?").contains("Whoever flies highest")
+  expect screen_after("d?w") == screen_after("d")
+}
+
+test "Caps Lock changes nothing" { expect screen_after("DW") == screen_after("dw") }
+
+test "each sky's tip fits the screen, and winning them all says so" {
+  var keys = ""
+  for index, level in levels.all {
+    expect screen_after(keys).contains(level.tip)
+    keys.add(level.route.replace(" ", ""))
+    expect screen_after(keys).contains("Every sky is hers.") == (index == levels.all.size - 1)
+    keys.add("n")
+  }
+}
+
+test "any keys, in a window of any size, leave her wingbeats on show" (
+  choices: List<u8>,
+  extra: (u8, u8),
+) {
+  alphabet = "qweadzxcssssttunpr\t"
+  var keys = ""
+  for choice in choices.first_items(30) { keys.push(alphabet[choice % alphabet.size]) }
+  expect screen_after(keys, (80 + extra.0 % 40, 24 + extra.1 % 20)).contains("Wingbeats")
 }

@@ -1,6 +1,6 @@
 // Types into the built program, PROGRAM, on a terminal of its own, and checks what it draws.
 //
-// Keep this to starting, a key or two and quitting. Test whole screens with a ui.Session.
+// It wins the first sky and quits. Whole screens are tested in src/view.tests.
 import exec
 import net
 import settings
@@ -29,9 +29,13 @@ fn main() {
   :started(child) = exec.start(program, options) else panic("it didn't start")
   terminal = Exec.stream(child, :input) else panic("it has no terminal")
   var screen = tui.Pane.new(80, 24, 0)
+  wait_for(terminal, edit screen, "Press any key")
+  terminal.add("\r".bytes)
   wait_for(terminal, edit screen, "◆◆◆")
+  terminal.add("dsssssssssssssssdsssssswwssssssss".bytes)
+  wait_for(terminal, edit screen, "Flutter now!")
   terminal.add("w".bytes)
-  wait_for(terminal, edit screen, "◆◆◇")
+  wait_for(terminal, edit screen, "THE WREN GOES HIGHER")
   terminal.add("\x1b".bytes)
 
   // Read to the end, since it can't end while the terminal's buffer is full.
