@@ -1,9 +1,10 @@
 // What a bird is, and what it can want.
 import ./space { Height, Spot }
+import ./suspicion { Patience }
 
 // `sight` is in cells. A bird never flies above its `ceiling`, and notices a passenger when its
 // suspicion reaches its `patience`.
-pub table Species | sight: Int | ceiling: Height | patience: Size {
+pub table Species | sight: Int | ceiling: Height | patience: Patience {
   eagle           | 9          | 26              | 12
   hawk            | 7          | 17              | 10
   crow            | 5          | 11              | 9

@@ -27,16 +27,26 @@ pub fn shown_to(exposure: Exposure?, index: Int) -> Spot? {
   if exposure is some(wren) and wren.carrier != index { wren.at } else { none }
 }
 
-// The birds all choose before any of them moves.
-pub fn fly(sky: Sky, edit flock: List<Bird>, exposure: Exposure? = none) {
-  aims = List.filled_by(flock.size, index => {
-    needs.choose(flock[index], sight.look(sky, flock[index], flock, shown_to(exposure, index)))
-  })
+// Returns the flock one turn later. Each bird chooses by where the others were, and then
+// steers around where they are.
+pub fn fly(sky: Sky, flock: [Bird], exposure: Exposure? = none) -> List<Bird> {
+  claim result.size == flock.size
+  claim if every bird in flock { bird.at.y <= sky.summit } {
+    every bird in result { bird.at.y <= sky.summit }
+  }
 
-  for index, aim in aims { flock[index] = pursue(sky, flock[index], aim, flock) }
+  var moved = copy flock
+  for index, bird in flock {
+    aim = needs.choose(bird, sight.look(sky, bird, flock, shown_to(exposure, index)))
+    moved[index] = pursue(sky, bird, aim, moved)
+  }
+
+  moved
 }
 
 fn pursue(sky: Sky, bird: Bird, aim: Aim, flock: [Bird]) -> Bird {
+  claim result.at.y <= max(bird.at.y, sky.summit)
+
   var moved = Bird { ..bird, aim }
   for _ in 0..aim.want.speed { moved.at = step_toward(sky, moved, flock) }
 
@@ -47,6 +57,8 @@ fn pursue(sky: Sky, bird: Bird, aim: Aim, flock: [Bird]) -> Bird {
 
 // Returns the free cell beside the bird that's nearest to its target, or its own if none is nearer.
 fn step_toward(sky: Sky, bird: Bird, flock: [Bird]) -> Spot {
+  claim result.y <= max(bird.at.y, sky.summit)
+
   ceiling = min(bird.species.ceiling, sky.summit)
   var best = bird.at
   for direction in Direction.all {

@@ -3,7 +3,7 @@ fn path(map: Str, species: Species, turns: Size) -> List<(Int, Int)> {
   sky = Sky(map)
   var flock = from_map(map), spots = List<(Int, Int)>()
   for _ in 0..turns {
-    fly(sky, edit flock)
+    flock = fly(sky, flock)
     bird = flock.first_where(found => found.species == species) else panic("no such bird")
     spots.push((bird.at.x, bird.at.y))
   }
@@ -33,7 +33,7 @@ test "two pigeons that want the same grain never share a cell" {
   map = "p.g.p"
   var flock = from_map(map)
   for _ in 0..30 {
-    fly(Sky(map), edit flock)
+    flock = fly(Sky(map), flock)
     expect flock[0].at != flock[1].at
   }
 }

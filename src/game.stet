@@ -27,12 +27,26 @@ pub type Game {
   pub readonly suspicions: List<Suspicion>,
   pub readonly ending: Ending? = none,
 }
+  claim @wren.wingbeats <= @max_wingbeats
+  claim @suspicions.size == @birds.size
+  claim every bird in @birds { bird.at.y <= @sky.summit }
+
+  claim @wren.at.y <= @sky.summit or @ending == :crowned
+
+  // She's only ever on a bird whose count isn't full.
+  claim if @wren.place is :aboard(index) {
+    index < @birds.size and @birds[index].at == @wren.at and not @suspicions[index].is_wary
+  }
 
 pub fn Game.new(map: Str, max_wingbeats: Wingbeats) -> Game {
   sky = Sky(map)
   at = spots_marked(map, 'w').first() else panic("a map has no wren")
   wren = Wren { at, place: footing(sky, at), wingbeats: max_wingbeats }
   birds = flock.from_map(map)
+  if at.y > sky.summit or birds.any(bird => bird.at.y > sky.summit) {
+    panic("a map has a bird above its thermals")
+  }
+
   suspicions = birds.map(bird => Suspicion(bird.species.patience))
   Game { sky: Frozen.of(sky), max_wingbeats, wren, birds, suspicions }
 }
@@ -66,12 +80,59 @@ pub fn Game.refusal(self, action: Action) -> Refusal? {
 // Plays one turn: the wren acts, the birds fly, and suspicion changes. An action that's refused
 // takes no time.
 pub fn Game.play(edit self, action: Action) {
+  spec before = old @wren
+  spec is_on = old @ending is none
+  spec is_hidden = before.place is not :airborne
+  spec has_flown = is_on
+    and action is :flap(direction)
+    and before.wingbeats > 0
+    and before.at.step(direction) is not none
+  spec has_rested = is_on and action is :rest and is_hidden
+
+  // A flap costs one wingbeat, a rest below the thin air returns one, and nothing else counts.
+  claim @wren.wingbeats
+    == if has_flown {
+      before.wingbeats - 1
+    } else if has_rested and before.at.y < thin_air {
+      min(before.wingbeats + 1, @max_wingbeats)
+    } else {
+      before.wingbeats
+    }
+
+  claim if action is :flap(_) and not has_flown { identical(self, old self) }
+
+  // There's no free flight: unless she pays, or a bird takes her, she can only drop.
+  claim @wren.wingbeats < before.wingbeats
+    or (@wren.at.x == before.at.x and @wren.at.y <= before.at.y)
+    or any bird in @birds { bird.at == @wren.at }
+
+  // A carrier keeps her until the turn that its count fills, and no bird turns wary before that.
+  claim if is_on and action is not :flap(_) and before.place is :aboard(index) {
+    @suspicions[index].count == min(
+      (old @suspicions)[index].count + if action is :taunt { 3 } else { 1 },
+      (old @suspicions)[index].limit,
+    ) and (@wren.place == before.place) == (@suspicions[index].count < @suspicions[index].limit)
+  }
+
+  claim every index, now in @suspicions {
+    now.limit == (old @suspicions)[index].limit
+      and if now.is_wary and not (old @suspicions)[index].is_wary { now.count == now.limit }
+  }
+
+  // While she rests in hiding, the birds fly as if there were no wren, and none catches her.
+  claim if has_rested {
+    @birds == flock.fly(old @sky, old @birds, none) and @ending != :caught
+  }
+
+  // The crown is for passing every bird's best, on a wingbeat of her own.
+  claim if is_on { (@ending == :crowned) == (@wren.at.y > @sky.summit) }
+  claim if is_on and @ending == :crowned {
+    has_flown and every bird in @birds { bird.at.y < @wren.at.y }
+  }
+
   if @refusal(action) is not none { return }
   @act(action)
-  if @wren.at.y > @sky.summit {
-    @ending = :crowned
-    return
-  }
+  if @ending is not none { return }
 
   @meet_bird()
   exposure = @wren.exposure(action)
@@ -102,6 +163,7 @@ fn Game.act(edit self, action: Action) {
 fn Game.move_wren(edit self, direction: Direction) {
   @wren.at = @wren.at.step(direction) else panic("the wren left the sky")
   @wren.place = footing(@sky, @wren.at)
+  if @wren.at.y > @sky.summit { @ending = :crowned }
 }
 
 // She slips aboard a bird that's in her cell, whichever of them came to the other.
@@ -116,7 +178,7 @@ fn Game.is_struck(self) -> Bool {
 }
 
 fn Game.fly_birds(edit self, exposure: flock.Exposure?) {
-  flock.fly(@sky, edit @birds, exposure)
+  @birds = flock.fly(@sky, @birds, exposure)
   if @wren.place is :aboard(index) { @wren.at = @birds[index].at }
 }
 

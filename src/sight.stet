@@ -33,6 +33,12 @@ fn is_in_the_open(bird: Bird) -> Bool { bird.species is not :pigeon or bird.at !
 
 // `wren` is where she is, if she's showing herself to this bird.
 pub fn look(sky: Sky, bird: Bird, flock: [Bird], wren: Spot?) -> List<Sighting> {
+  // Nothing is seen from beyond a bird's range, and a hidden wren isn't seen at all.
+  claim every seen in result { bird.at.distance(seen.at) <= bird.species.sight }
+  claim every seen in result {
+    if seen.thing is :wren { wren == seen.at }
+  }
+
   var things = sky.grain.map(at => Sighting { thing: :grain, at })
   if wren is some(at) { things.push(Sighting { thing: :wren, at }) }
   for top in sky.thermals {
