@@ -1,3 +1,4 @@
+import ./game { Action }
 import ./route
 
 test "every sky can be won by its route" {
@@ -36,4 +37,23 @@ test "after the barnyard, each route rides a hawk that a crow has put to flight"
   }
 
   expect has_ridden
+}
+
+test "whatever she does, birds keep apart, under their ceilings and within their speeds" (
+  choice: u8,
+  head_start: u8,
+  actions: List<Action>,
+) {
+  // Random flaps seldom leave the ground, so they begin partway along the winning route.
+  level = all[choice % all.size]
+  var game = level.start()
+  for action in route.actions(level.route).first_items(head_start % 60) + actions {
+    before = copy game.birds
+    game.play(action)
+    for index, bird in game.birds {
+      expect game.birds.count(other => other.at == bird.at) == 1
+      expect bird.at.y <= bird.species.ceiling
+      expect bird.at.distance(before[index].at) <= bird.aim.want.speed
+    }
+  }
 }
