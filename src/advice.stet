@@ -56,6 +56,10 @@ fn warning(game: Game) -> Text? {
     if suspicion.count == suspicion.limit { return "The {name(game, index)} shook you off!" }
   }
 
+  if game.wren.place is :perched and game.wren.wingbeats == 0 and not game.wren.can_recover() {
+    return "Stranded in thin air. Press u to undo, or r to retry."
+  }
+
   none
 }
 
@@ -68,15 +72,16 @@ fn situation(game: Game) -> Text {
   }
 }
 
-// The flaps that end on another bird, and a taunt that would draw a hawk.
+// The moves that end on another bird, and a taunt that would draw a hawk.
 fn chances(game: Game) -> List<Text> {
   var found = List<Text>(), reached = List<Size>()
-  for letter in "wqeadzcx".chars {
-    action = route.action_for(letter) else panic("a flap has no letter")
+  for letter in "swqeadzcx".chars {
+    action = route.action_for(letter) else panic("a move has no letter")
     index = forecast.after(game, action).wren.carrier() else continue
     if index != game.wren.carrier() and not reached.has(index) {
       reached.push(index)
-      found.push("  [{letter}] {name(game, index)}")
+      key: Text = if action is :rest { "space" } else { "{letter}" }
+      found.push("  [{key}] {name(game, index)}")
     }
   }
 

@@ -14,6 +14,9 @@ expect said("wp", "d sssss sssss s") == "The pigeon shook you off!"
 expect said("w.....H", "ww").starts_with("A hawk is about to strike!")
 expect said("..T\n.\n.\n.\n.\nwE", "d sssss").contains("Flutter now!")
 
+expect said("p.w.g", "s") == "Hidden on a perch.  [space] pigeon"
+expect said("=\n.\n.\nw" + "\n.".repeat(7), "www").starts_with("Stranded")
+
 test "it doesn't suggest a taunt that would get her caught" {
   expect not said("w.H", "").contains("[t]")
 }

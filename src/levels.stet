@@ -74,7 +74,7 @@ const rookery = Level {
 
 const cloudbank = Level {
   name: "The Cloudbank",
-  tip: "Clouds block sight, and there's no ledge. Time the chase to meet the eagle.",
+  tip: "Clouds block sight. With no high ledge, time the chase to meet the eagle.",
   wingbeats: 4,
   route: "aaassssssssss asqwssaassaassss tsssss css wssssssss wasssssss w",
   map: """
