@@ -33,6 +33,9 @@ pub type Game {
 
   claim @wren.at.y <= @sky.summit or @ending == :crowned
 
+  // Off a bird, she's perched exactly where there's a perch.
+  claim if @wren.place is not :aboard(_) { (@wren.place is :perched) == @sky.is_perch(@wren.at) }
+
   // She's only ever on a bird whose count isn't full.
   claim if @wren.place is :aboard(index) {
     index < @birds.size and @birds[index].at == @wren.at and not @suspicions[index].is_wary

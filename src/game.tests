@@ -61,6 +61,15 @@ test "a carrier notices her on the turn that its count fills" {
   expect full.wren.place == :perched and full.suspicions[0].count == 12
 }
 
+test "shaken off in mid-air, she falls, and gets no rest" {
+  // With no rising air in sight, the eagle stays where it is. Taunts keep her from resting on it.
+  map = "wE\n.\n.\n."
+  ride = [right] + List.filled(4, Action.taunt)
+  expect after(map, ride).wren == Wren { at: Spot { x: 1, y: 3 }, place: :airborne, wingbeats: 2 }
+  expect after(map, ride + rests(1)).wren
+    == Wren { at: Spot { x: 1, y: 2 }, place: :airborne, wingbeats: 2 }
+}
+
 test "a bird that has noticed her won't carry her until its count has drained" {
   expect after("wp", [right] + rests(11 + 12)).wren.place == :perched
   expect after("wp", [right] + rests(11 + 13)).wren.place == :aboard(0)

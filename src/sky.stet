@@ -72,10 +72,19 @@ pub fn Sky.new(map: Str) -> Sky {
 
 pub fn Sky.tile(self, spot: Spot) -> Tile { @tiles[spot.y][spot.x] }
 
-pub fn Sky.is_perch(self, spot: Spot) -> Bool { spot.y == 0 or @tile(spot).is_perch }
+pub fn Sky.is_perch(self, spot: Spot) -> Bool {
+  claim result == (spot.y == 0 or @tile(spot) is :ledge | :branch | :grain | :loft)
+
+  spot.y == 0 or @tile(spot).is_perch
+}
 
 test "the ground and a ledge are perches, and a wall isn't" {
   sky = Sky(".=\n.#\nw#")
   expect sky.is_perch(Spot { x: 9, y: 0 }) and sky.is_perch(Spot { x: 1, y: 2 })
   expect not sky.is_perch(Spot { x: 1, y: 1 })
+}
+
+test "of a map's marks, only ledges, branches, grain and the homes on them are perches" {
+  mark = each(".wTEH=ehYc&|#^~gp".char_list())
+  expect Sky("{mark}\n.").is_perch(Spot { x: 0, y: 1 }) == "=Ygpche".char_list().has(mark)
 }
