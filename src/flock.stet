@@ -15,7 +15,10 @@ table species_for(mark: u8) -> Species? {
 
 // Every bird starts at its home. They're listed by species, which is the order that they move in.
 pub fn from_map(map: Str) -> List<Bird> {
+  claim are_apart(result)
+
   birds = marks(map).filter_map(((home, mark)) => Bird(try species_for(mark), home))
+  prove are_apart(birds)
   birds.sorted_by(bird => Int(bird.species))
 }
 
@@ -27,6 +30,22 @@ pub fn shown_to(exposure: Exposure?, index: Int) -> Spot? {
   if exposure is some(wren) and wren.carrier != index { wren.at } else { none }
 }
 
+pub spec fn are_apart(flock: [Bird]) -> Bool {
+  every i in 0..flock.size {
+    every j in 0..i { flock[i].at != flock[j].at }
+  }
+}
+
+// Whether one turn could take a bird from `before` to `after`, given its aim on that turn.
+pub spec fn is_fair_flight(before: Bird, after: Bird) -> Bool {
+  after.species == before.species
+    and after.home == before.home
+    and before.at.distance(after.at) <= after.aim.want.speed
+    and after.at.y <= max(before.at.y, before.species.ceiling)
+    and (after.at == before.at
+      or gap(after.at, after.aim.target) < gap(before.at, after.aim.target))
+}
+
 // Returns the flock one turn later. Each bird chooses by where the others were, and then
 // steers around where they are.
 pub fn fly(sky: Sky, flock: [Bird], exposure: Exposure? = none) -> List<Bird> {
@@ -34,6 +53,9 @@ pub fn fly(sky: Sky, flock: [Bird], exposure: Exposure? = none) -> List<Bird> {
   claim if every bird in flock { bird.at.y <= sky.summit } {
     every bird in result { bird.at.y <= sky.summit }
   }
+
+  claim if are_apart(flock) { are_apart(result) }
+  claim every index, bird in flock { is_fair_flight(bird, result[index]) }
 
   var moved = copy flock
   for index, bird in flock {
@@ -46,6 +68,8 @@ pub fn fly(sky: Sky, flock: [Bird], exposure: Exposure? = none) -> List<Bird> {
 
 fn pursue(sky: Sky, bird: Bird, aim: Aim, flock: [Bird]) -> Bird {
   claim result.at.y <= max(bird.at.y, sky.summit)
+  claim result.at == bird.at or every other in flock { other.at != result.at }
+  claim is_fair_flight(bird, result)
 
   var moved = Bird { ..bird, aim }
   for _ in 0..aim.want.speed { moved.at = step_toward(sky, moved, flock) }
@@ -57,7 +81,12 @@ fn pursue(sky: Sky, bird: Bird, aim: Aim, flock: [Bird]) -> Bird {
 
 // Returns the free cell beside the bird that's nearest to its target, or its own if none is nearer.
 fn step_toward(sky: Sky, bird: Bird, flock: [Bird]) -> Spot {
-  claim result.y <= max(bird.at.y, sky.summit)
+  claim result.y <= max(bird.at.y, min(bird.species.ceiling, sky.summit))
+  claim bird.at.distance(result) <= 1
+  claim if result != bird.at {
+    gap(result, bird.aim.target) < gap(bird.at, bird.aim.target)
+      and every other in flock { other.at != result }
+  }
 
   ceiling = min(bird.species.ceiling, sky.summit)
   var best = bird.at

@@ -30,6 +30,7 @@ pub type Game {
   claim @wren.wingbeats <= @max_wingbeats
   claim @suspicions.size == @birds.size
   claim every bird in @birds { bird.at.y <= @sky.summit }
+  claim flock.are_apart(@birds)
 
   claim @wren.at.y <= @sky.summit or @ending == :crowned
 

@@ -43,9 +43,19 @@ pub type Sky {
 
 // Lists the cells of a map, whose last line is the ground.
 pub fn marks(map: Str) -> List<(Spot, u8)> {
+  claim every i in 0..result.size {
+    every j in 0..i { result[i].0 != result[j].0 }
+  }
+
   var found = List<(Spot, u8)>()
   for from_ground, line in map.lines().reversed() {
+    invariant every cell in found { cell.0.y < from_ground }
+
     for from_left, mark in line.bytes {
+      invariant every cell in found {
+        cell.0.y < from_ground or (cell.0.y == from_ground and cell.0.x < from_left)
+      }
+
       x = Column.of(from_left) else panic("a map is too wide")
       y = Height.of(from_ground) else panic("a map is too tall")
       found.push((Spot { x, y }, mark))
