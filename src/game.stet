@@ -81,6 +81,20 @@ pub fn Game.refusal(self, action: Action) -> Refusal? {
   }
 }
 
+// Where an action takes her, before any bird moves.
+spec fn own_move(wren: Wren, action: Action) -> Spot? {
+  match action {
+    :flap(direction) => wren.at.step(direction)
+    :rest if wren.place is :airborne => wren.at.step(:down)
+    :rest | :taunt => wren.at
+  }
+}
+
+// Whether that bird is in the cell, and would carry her.
+spec fn offers_ride(game: Game, index: Int, at: Spot) -> Bool {
+  0 <= index < game.birds.size and game.birds[index].at == at and not game.suspicions[index].is_wary
+}
+
 // Plays one turn: the wren acts, the birds fly, and suspicion changes. An action that's refused
 // takes no time.
 pub fn Game.play(edit self, action: Action) {
@@ -92,6 +106,13 @@ pub fn Game.play(edit self, action: Action) {
     and before.wingbeats > 0
     and before.at.step(direction) is not none
   spec has_rested = is_on and action is :rest and is_hidden
+  spec takes_turn = has_flown or (is_on and (action is :rest or (action is :taunt and is_hidden)))
+  spec reached = own_move(before, action) else before.at
+  spec has_ride = any index in 0..(old @birds).size { offers_ride(old self, index, reached) }
+
+  claim identical(@sky, old @sky) and @max_wingbeats == old @max_wingbeats
+  claim @birds.size == (old @birds).size
+  claim if not takes_turn { identical(self, old self) }
 
   // A flap costs one wingbeat, a rest below the thin air returns one, and nothing else counts.
   claim @wren.wingbeats
@@ -103,12 +124,23 @@ pub fn Game.play(edit self, action: Action) {
       before.wingbeats
     }
 
-  claim if action is :flap(_) and not has_flown { identical(self, old self) }
+  // She ends the turn where her own move took her, unless a bird that was there carries her on.
+  claim if takes_turn and not has_ride { @wren.at == reached }
+  claim if takes_turn {
+    every index, bird in @birds {
+      if offers_ride(old self, index, reached) { @wren.at == bird.at }
+    }
+  }
 
   // There's no free flight: unless she pays, or a bird takes her, she can only drop.
   claim @wren.wingbeats < before.wingbeats
     or (@wren.at.x == before.at.x and @wren.at.y <= before.at.y)
     or any bird in @birds { bird.at == @wren.at }
+
+  // Without paying or riding, she can't hover, and she never drops through a perch.
+  claim if takes_turn and @wren.wingbeats >= before.wingbeats and not has_ride {
+    @wren.at.y == before.at.y - if @sky.is_perch(before.at) { 0 } else { 1 }
+  }
 
   // A carrier keeps her until the turn that its count fills, and no bird turns wary before that.
   claim if is_on and action is not :flap(_) and before.place is :aboard(index) {
