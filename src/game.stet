@@ -29,6 +29,7 @@ pub type Game {
 }
   claim @wren.wingbeats <= @max_wingbeats
   claim @suspicions.size == @birds.size
+  claim every index, bird in @birds { @suspicions[index].limit == bird.species.patience }
   claim every bird in @birds { bird.at.y <= @sky.summit }
   claim flock.are_apart(@birds)
 
@@ -95,6 +96,22 @@ spec fn offers_ride(game: Game, index: Int, at: Spot) -> Bool {
   0 <= index < game.birds.size and game.birds[index].at == at and not game.suspicions[index].is_wary
 }
 
+// What one turn does to a bird's count. It grows by `amount` if the bird carried her on that turn.
+spec fn is_counted(was: Suspicion, now: Suspicion, has_carried: Bool, amount: Int) -> Bool {
+  now.limit == was.limit
+    and if has_carried {
+      now.count == min(was.count + amount, was.limit) and now.is_wary == (now.count == now.limit)
+    } else {
+      now.count == max(was.count - 1, 0) and now.is_wary == (was.is_wary and now.count > 0)
+    }
+}
+
+// Whether that bird carried her on the turn from `before` to `after`, even if it then shook her
+// off.
+spec fn has_carried(before: Game, after: Game, index: Int) -> Bool {
+  after.birds[index].at == after.wren.at and not before.suspicions[index].is_wary
+}
+
 // Plays one turn: the wren acts, the birds fly, and suspicion changes. An action that's refused
 // takes no time.
 pub fn Game.play(edit self, action: Action) {
@@ -140,6 +157,26 @@ pub fn Game.play(edit self, action: Action) {
   // Without paying or riding, she can't hover, and she never drops through a perch.
   claim if takes_turn and @wren.wingbeats >= before.wingbeats and not has_ride {
     @wren.at.y == before.at.y - if @sky.is_perch(before.at) { 0 } else { 1 }
+  }
+
+  // Every bird's count is exact, on the turn that she boards it too. She's left aboard the bird
+  // that carried her unless its count is full, and aboard no other.
+  claim if takes_turn and @ending is none {
+    every index, now in @suspicions {
+      is_counted(
+        (old @suspicions)[index],
+        now,
+        has_carried(old self, self, index),
+        if action is :taunt { 3 } else { 1 },
+      )
+        and (@wren.place == :aboard(index))
+          == (has_carried(old self, self, index) and now.count < now.limit)
+    }
+  }
+
+  // A bird that she isn't with never grows more suspicious.
+  claim every index, now in @suspicions {
+    now.count <= (old @suspicions)[index].count or @birds[index].at == @wren.at
   }
 
   // A carrier keeps her until the turn that its count fills, and no bird turns wary before that.
@@ -220,6 +257,23 @@ fn Game.fly_birds(edit self, exposure: flock.Exposure?) {
 
 // A carrier that notices her shakes her off.
 fn Game.update_suspicion(edit self, amount: Size) {
+  claim identical(self, Game {
+    ..old self,
+    suspicions: @suspicions,
+    wren: Wren { ..old @wren, place: @wren.place },
+  })
+
+  claim every index, now in @suspicions {
+    is_counted((old @suspicions)[index], now, (old @wren).place == :aboard(index), amount)
+  }
+
+  claim @wren.place
+    == if (old @wren).place is :aboard(index) and @suspicions[index].is_wary {
+      footing(@sky, @wren.at)
+    } else {
+      (old @wren).place
+    }
+
   carrier = @wren.carrier()
   for index in 0..@suspicions.size {
     if carrier == index { @suspicions[index].grow(amount) } else { @suspicions[index].fade() }

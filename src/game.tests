@@ -75,6 +75,24 @@ test "a bird that has noticed her won't carry her until its count has drained" {
   expect after("wp", [right] + rests(11 + 13)).wren.place == :aboard(0)
 }
 
+test "the count starts on the turn that she boards, whichever of them came to the other" {
+  expect after("wp", [right]).suspicions[0].count == 1
+  expect after("p.w.g", rests(1)).suspicions[0].count == 0
+  expect after("p.w.g", rests(2)).suspicions[0].count == 1
+  expect after("p.w.g", [:rest, :taunt]).suspicions[0].count == 3
+}
+
+test "when she changes birds, one count drains as the other grows" {
+  game = after("wpp", [right] + rests(4) + [right] + rests(1))
+  expect game.suspicions.map(suspicion => suspicion.count) == [3, 2]
+}
+
+test "each species notices her after its own number of turns" {
+  (map, turns) = each(("wE", 12), ("wH", 10), ("wc", 9), ("wp", 12))
+  expect after(map, [right] + rests(turns - 2)).wren.place == :aboard(0)
+  expect after(map, [right] + rests(turns - 1)).wren.place == :perched
+}
+
 test "hopping off and on again doesn't clear the count" {
   expect after("wp", [right] + rests(5) + [Action.flap(:left), right]).suspicions[0].count == 6
 }

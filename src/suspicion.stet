@@ -10,6 +10,7 @@ pub type Suspicion {
 }
   claim @count <= @limit
   claim if @count == @limit { @is_wary }
+  claim if @count == 0 { not @is_wary }
 
 pub fn Suspicion.new(limit: Patience) -> Suspicion { Suspicion { limit } }
 
