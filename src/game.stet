@@ -117,13 +117,13 @@ spec fn has_carried(before: Game, after: Game, index: Int) -> Bool {
 pub fn Game.play(edit self, action: Action) {
   spec before = old @wren
   spec is_on = old @ending is none
-  spec is_hidden = before.place is not :airborne
+  spec was_hidden = before.place is not :airborne
   spec has_flown = is_on
     and action is :flap(direction)
     and before.wingbeats > 0
     and before.at.step(direction) is not none
-  spec has_rested = is_on and action is :rest and is_hidden
-  spec takes_turn = has_flown or (is_on and (action is :rest or (action is :taunt and is_hidden)))
+  spec has_rested = is_on and action is :rest and was_hidden
+  spec takes_turn = has_flown or (is_on and (action is :rest or (action is :taunt and was_hidden)))
   spec reached = own_move(before, action) else before.at
   spec has_ride = any index in 0..(old @birds).size { offers_ride(old self, index, reached) }
 
@@ -192,9 +192,25 @@ pub fn Game.play(edit self, action: Action) {
       and if now.is_wary and not (old @suspicions)[index].is_wary { now.count == now.limit }
   }
 
-  // While she rests in hiding, the birds fly as if there were no wren, and none catches her.
-  claim if has_rested {
-    @birds == flock.fly(old @sky, old @birds, none) and @ending != :caught
+  // However she got to a perch or a bird, she's hidden there unless she taunts. The birds then fly
+  // as if there were no wren.
+  spec have_birds_flown = takes_turn and reached.y <= (old @sky).summit
+  spec is_exposed = action is :taunt or not (has_ride or (old @sky).is_perch(reached))
+  claim if have_birds_flown and not is_exposed { @birds == flock.fly(old @sky, old @birds, none) }
+  claim if not have_birds_flown { @birds == old @birds }
+
+  // Otherwise she shows herself where she is, to every bird but the one that she's on.
+  claim if have_birds_flown and is_exposed {
+    carrier = range_list(0, @birds.size).find_where(index => offers_ride(old self, index, reached))
+    @birds == flock.fly(old @sky, old @birds, flock.Exposure { at: reached, carrier })
+  }
+
+  // She's caught exactly when a dive reaches her while she's exposed, and on no bird.
+  claim if takes_turn {
+    (@ending == :caught)
+      == (is_exposed
+        and not has_ride
+        and any bird in @birds { bird.at == reached and bird.aim.want is :stoop })
   }
 
   // The crown is for passing every bird's best, on a wingbeat of her own.

@@ -120,6 +120,14 @@ test "a hawk ignores a hidden wren, and dives at the spot where she taunted" {
   expect after("w.......H", [:taunt, :rest]).birds[0].at.x == 8
 }
 
+test "a hawk doesn't see a flap or a fall that ends on a perch or a bird" {
+  expect after(each("w.....H", "wp....H"), [right]).birds[0].aim.want == :watch
+
+  // She starts in the open air, just above the ground.
+  expect after("w\n......H", [:rest]).birds[0].aim.want == :watch
+  expect after("w\n.\n......H", [:rest]).birds[0].aim.want == :stoop
+}
+
 test "a cloud hides a taunt" { expect after("w..~..H", [:taunt]).birds[0].at.x == 6 }
 
 test "a hawk catches her in the open, or as she taunts" {
