@@ -27,6 +27,9 @@ pub data Exposure { at: Spot, carrier: Size? }
 
 // A bird can't see its own back.
 pub fn shown_to(exposure: Exposure?, index: Int) -> Spot? {
+  claim (result is none) == (exposure is none or exposure?.carrier == index)
+  claim result is none or result == exposure?.at
+
   if exposure is some(wren) and wren.carrier != index { wren.at } else { none }
 }
 
@@ -46,6 +49,8 @@ pub spec fn is_fair_flight(before: Bird, after: Bird) -> Bool {
       or gap(after.at, after.aim.target) < gap(before.at, after.aim.target))
 }
 
+pub spec fn is_same_course(a: Aim, b: Aim) -> Bool { a.want == b.want and a.target == b.target }
+
 // Returns the flock one turn later. Each bird chooses by where the others were, and then
 // steers around where they are.
 pub fn fly(sky: Sky, flock: [Bird], exposure: Exposure? = none) -> List<Bird> {
@@ -56,6 +61,11 @@ pub fn fly(sky: Sky, flock: [Bird], exposure: Exposure? = none) -> List<Bird> {
 
   claim if are_apart(flock) { are_apart(result) }
   claim every index, bird in flock { is_fair_flight(bird, result[index]) }
+  claim every index, bird in flock {
+    wren = shown_to(exposure, index)
+    sight.look(sky, bird, flock, wren) returns _
+      and is_same_course(result[index].aim, needs.choose(bird, sight.look(sky, bird, flock, wren)))
+  }
 
   var moved = copy flock
   for index, bird in flock {
@@ -66,10 +76,40 @@ pub fn fly(sky: Sky, flock: [Bird], exposure: Exposure? = none) -> List<Bird> {
   moved
 }
 
+// Put the same bird in two skies, among two flocks. If the same things are in its sight, it chooses
+// the same course, whatever else differs.
+pub proof fn unseen_things_change_no_course(
+  sky: Sky,
+  flock: [Bird],
+  exposure: Exposure?,
+  index: Size,
+  other_sky: Sky,
+  other_flock: [Bird],
+  other_exposure: Exposure?,
+  other_index: Size,
+) {
+  require index < flock.size, other_index < other_flock.size
+
+  spec bird = flock[index]
+
+  require other_flock[other_index] == bird
+  require sight.grain_in_sight(sky, bird) == sight.grain_in_sight(other_sky, bird)
+  require sight.thermals_in_sight(sky, bird) == sight.thermals_in_sight(other_sky, bird)
+  require sight.birds_in_sight(sky, bird, flock)
+    == sight.birds_in_sight(other_sky, bird, other_flock)
+  require sight.wren_in_sight(sky, bird, shown_to(exposure, index))
+    == sight.wren_in_sight(other_sky, bird, shown_to(other_exposure, other_index))
+
+  claim if fly(sky, flock, exposure) returns here
+      and fly(other_sky, other_flock, other_exposure) returns there {
+    is_same_course(here[index].aim, there[other_index].aim)
+  }
+}
+
 fn pursue(sky: Sky, bird: Bird, aim: Aim, flock: [Bird]) -> Bird {
   claim result.at.y <= max(bird.at.y, sky.summit)
   claim result.at == bird.at or every other in flock { other.at != result.at }
-  claim is_fair_flight(bird, result)
+  claim is_fair_flight(bird, result) and is_same_course(result.aim, aim)
 
   var moved = Bird { ..bird, aim }
   for _ in 0..aim.want.speed { moved.at = step_toward(sky, moved, flock) }
