@@ -16,6 +16,7 @@ table species_for(mark: u8) -> Species? {
 // Every bird starts at its home. They're listed by species, which is the order that they move in.
 pub fn from_map(map: Str) -> List<Bird> {
   claim are_apart(result)
+  claim every bird in result { bird.aim.want is :watch }
 
   birds = marks(map).filter_map(((home, mark)) => Bird(try species_for(mark), home))
   prove are_apart(birds)

@@ -1,6 +1,7 @@
 // One attempt at one sky, and the rules of a turn. Nothing here is random.
 import ./bird { Bird }
 import ./flock
+import ./needs
 import ./sky { Sky, spots_marked, thin_air }
 import ./space { Direction, Spot }
 import ./suspicion { Suspicion }
@@ -32,6 +33,7 @@ pub type Game {
   claim every index, bird in @birds { @suspicions[index].limit == bird.species.patience }
   claim every bird in @birds { bird.at.y <= @sky.summit }
   claim flock.are_apart(@birds)
+  claim every bird in @birds { needs.is_natural(bird.aim.want, bird.species) }
 
   claim @wren.at.y <= @sky.summit or @ending == :crowned
 
@@ -205,12 +207,12 @@ pub fn Game.play(edit self, action: Action) {
     @birds == flock.fly(old @sky, old @birds, flock.Exposure { at: reached, carrier })
   }
 
-  // She's caught exactly when a dive reaches her while she's exposed, and on no bird.
+  // She's caught exactly when a hawk's dive reaches her while she's exposed, and on no bird.
   claim if takes_turn {
     (@ending == :caught)
-      == (is_exposed
-        and not has_ride
-        and any bird in @birds { bird.at == reached and bird.aim.want is :stoop })
+      == (is_exposed and not has_ride and any bird in @birds {
+        bird.at == reached and bird.species is :hawk and bird.aim.want is :stoop
+      })
   }
 
   // The crown is for passing every bird's best, on a wingbeat of her own.

@@ -1,6 +1,6 @@
 // How each species chooses its course. A bird is given only itself and what it sees, so it can't
 // act on anything else.
-import ./bird { Aim, Bird }
+import ./bird { Aim, Bird, Species, Want }
 import ./sight { Sighting, Thing }
 import ./space { Column, Spot }
 
@@ -14,7 +14,63 @@ const sulk_turns = 6
 // How near a hawk comes before a pigeon bolts.
 const fright_distance = 4
 
+pub spec fn is_natural(want: Want, species: Species) -> Bool {
+  match species {
+    :eagle => want is :watch | :glide | :climb | :descend
+    :hawk => want is :watch | :stoop | :hunt | :roost | :escape
+    :crow => want is :watch | :mob
+    :pigeon => want is :watch | :grain | :roost | :shelter
+  }
+}
+
+spec fn is_nearest(bird: Bird, seen: [Sighting], thing: Thing, at: Spot) -> Bool {
+  seen.has(Sighting { thing, at }) and every other in seen {
+    if other.thing == thing { bird.at.distance(at) <= bird.at.distance(other.at) }
+  }
+}
+
+spec fn is_useful_lift(bird: Bird, sighting: Sighting) -> Bool {
+  sighting.thing is :rising_air(top) and top > bird.at.y
+}
+
 pub fn choose(bird: Bird, seen: [Sighting]) -> Aim {
+  claim if is_natural(bird.aim.want, bird.species) { is_natural(result.want, bird.species) }
+
+  // A pigeon that's free and hungry heads for the nearest grain in sight, if no hawk is near.
+  claim if bird.species is :pigeon and bird.aim.is_done() and bird.aim.want is not :grain {
+    is_afraid = any other in seen {
+      other.thing == :bird(:hawk) and bird.at.distance(other.at) <= 4
+    }
+
+    if not is_afraid and any other in seen { other.thing == :grain } {
+      result.want is :grain and is_nearest(bird, seen, :grain, result.target)
+    }
+  }
+
+  // A crow chases the nearest hawk in sight, and otherwise heads home.
+  claim if bird.species is :crow {
+    if any other in seen { other.thing == :bird(:hawk) } {
+      result.want is :mob and is_nearest(bird, seen, :bird(:hawk), result.target)
+    } else {
+      result.want is :watch and result.target == bird.home
+    }
+  }
+
+  // An eagle that's free seeks rising air in sight that goes higher, and otherwise heads home.
+  claim if bird.species is :eagle and bird.aim.is_done() {
+    if any lift in seen { is_useful_lift(bird, lift) } {
+      result.want is :glide | :climb
+        and any lift in seen { is_useful_lift(bird, lift) and lift.at.x == result.target.x }
+    } else {
+      result.want is :descend and result.target == bird.home
+    }
+  }
+
+  // A dive begins or turns only toward where a hawk sees her.
+  claim if result.want is :stoop and result != bird.aim {
+    bird.species is :hawk and seen.has(Sighting { thing: :wren, at: result.target })
+  }
+
   match bird.species {
     :eagle => eagle(bird, seen)
     :hawk => hawk(bird, seen)
