@@ -1,4 +1,5 @@
 // What the player is doing. This module knows nothing about the screen.
+import ./forecast
 import ./game { Action, Game, Refusal }
 import ./levels { Level }
 import ./route
@@ -50,6 +51,9 @@ pub fn App.change_sky(edit self, step: Int) {
 }
 
 pub fn App.play(edit self, action: Action) {
+  // The player's turn is the very one that a forecast plays.
+  claim identical(@game, forecast.after(old @game, action))
+
   @refusal = @game.refusal(action)
   if @refusal is none { @history.push(action) }
   @game.play(action)

@@ -11,6 +11,11 @@ pub fn after(game: Game, action: Action) -> Game {
 
 // The game after each of the next turns, if the wren keeps still.
 pub fn turns_ahead(game: Game, count: Size) -> List<Game> {
+  claim result.size == count
+  claim every turn, future in result {
+    identical(future, after(if turn == 0 { game } else { result[turn - 1] }, :rest))
+  }
+
   var turns = List<Game>(), now = copy game
   for _ in 0..count {
     now.play(:rest)

@@ -65,6 +65,23 @@ data Mark { turns: Int, species: Species }
 
 // Where two birds will cross, the one that comes first is marked.
 fn forecast_marks(game: Game, watched: Size?) -> Map<Spot, Mark> {
+  // Every mark is true.
+  claim every spot, mark in result {
+    1 <= mark.turns <= 9 and any bird in forecast.turns_ahead(game, 9)[mark.turns - 1].birds {
+      bird.at == spot and bird.species == mark.species
+    }
+  }
+
+  // Every bird's next 3 turns are marked, and 9 of her carrier's and the watched bird's, unless an
+  // arrival that's no later has the cell.
+  claim every turn, future in forecast.turns_ahead(game, 9) {
+    every index, bird in future.birds {
+      if turn < 3 or watched == index or game.wren.place == :aboard(index) {
+        result.get(bird.at) is some(mark) and mark.turns <= turn + 1
+      }
+    }
+  }
+
   var marks = Map<Spot, Mark>()
   for turn, future in forecast.turns_ahead(game, long_forecast) {
     for index, bird in future.birds {
