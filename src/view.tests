@@ -1,3 +1,8 @@
+import ./bird { Species }
+import ./plumage
+import ./screen { Screen }
+import ./space { Column, Height, Spot }
+
 // A Session runs the view with no terminal.
 
 // Returns the text on the screen after the guide is closed and these keys are typed.
@@ -109,4 +114,128 @@ test "any keys, in a window of any size, leave her wingbeats on show" (
   var keys = ""
   for choice in choices.first_items(30) { keys.push(alphabet[choice % alphabet.size]) }
   expect screen_after(keys, (80 + extra.0 % 40, 24 + extra.1 % 20)).contains("Wingbeats")
+}
+
+fn type_keys(edit app: App, keys: Str) {
+  for key in keys.chars {
+    press(edit app, if key == '\t' { :tab } else { :char(key) })
+  }
+}
+
+fn app_after(keys: Str) -> App {
+  var app = App.new()
+  press(edit app, :enter)
+  type_keys(edit app, keys)
+  app
+}
+
+fn screen_of(app: App, rows: Size = 24) -> Screen {
+  var frame = Frame.new((80, rows))
+  draw(edit frame, app)
+  Screen(frame)
+}
+
+// Returns the game at each turn of a sky's route, short of the crowning, whose banner hides the
+// sky.
+fn along_route(level: Size) -> List<App> {
+  var app = app_after("n".repeat(level)), turns = List<App>()
+  for key in app.level().route.replace(" ", "").chars {
+    turns.push(app)
+    press(edit app, :char(key))
+  }
+
+  turns
+}
+
+// Works out what the marks should be by pressing Space, with no use of the forecast.
+fn arrivals(app: App) -> Map<Spot, (Int, Species)> {
+  var found = Map<Spot, (Int, Species)>(), later = copy app
+  for turns in 1..=9 {
+    press(edit later, :char(' '))
+    for index, bird in later.game.birds {
+      is_followed = app.watched == index or app.game.wren.place == :aboard(index)
+      if (turns <= 3 or is_followed) and not found.has(bird.at) {
+        found[bird.at] = (turns, bird.species)
+      }
+    }
+  }
+
+  found
+}
+
+// The cell that shows a bird: its own, or the nearest in its column if that's out of view.
+fn shown_at(screen: Screen, at: Spot) -> Spot {
+  Spot { x: at.x, y: at.y.clamp(screen.heights[screen.heights.size - 1], screen.heights[0]) }
+}
+
+fn check_marks(app: App, screen: Screen) {
+  covered = app.game.birds.map(bird => shown_at(screen, bird.at)) + [app.game.wren.at]
+  var expected = arrivals(app)
+  expected.retain((spot, _) => screen.heights.has(spot.y) and not covered.has(spot))
+  digits = screen.digits()
+  expect Set.of(digits.keys()) == Set.of(expected.keys())
+  for spot, (turns, species) in expected {
+    digit = digits.get(spot) else panic("a mark is missing")
+    expect "{digit.char}" == "{turns}" and digit.style.color == plumage.color(species)
+  }
+}
+
+fn check_birds(app: App, screen: Screen) {
+  wren = screen.cell(app.game.wren.at) else panic("the wren is out of view")
+  expect (wren[1].style.background == gold) == (app.game.ending != :caught)
+  for bird in app.game.birds {
+    if screen.cell(bird.at) is some(cell) {
+      expect "{cell[1].char}" == plumage.letter(bird.species) or bird.at == app.game.wren.at
+      expect cell[0].char is not '▴' | '▾'
+    }
+  }
+}
+
+fn check_screen(app: App, rows: Size) {
+  screen = screen_of(app, rows)
+  expect screen.heights.size == min(rows - 4, space.rows)
+  for row, height in screen.heights { expect height == screen.heights[0] - row }
+  check_marks(app, screen)
+  check_birds(app, screen)
+}
+
+test "on every turn of every route, the marks are where the birds then go" {
+  turns = along_route(each(0..levels.all.size))
+
+  // The view scrolls in the shorter window, and the whole sky fits in the taller.
+  rows = each(24, 32)
+  for app in turns {
+    // Tab goes through every bird, and then none.
+    var watching = copy app
+    for _ in 0..=app.game.birds.size {
+      press(edit watching, :tab)
+      check_screen(watching, rows)
+    }
+  }
+}
+
+// Random keys seldom leave the ground, so they begin partway along a route.
+test "off the routes too, and in a window of any height, the screen is true" (
+  level: u8,
+  head_start: u8,
+  choices: List<u8>,
+  extra_rows: u8,
+) {
+  turns = along_route(level % levels.all.size)
+  var app = copy turns[head_start % turns.size]
+  alphabet = "qweadzxcsssssssttu\t"
+  for choice in choices.first_items(30) {
+    type_keys(edit app, "{Char(alphabet[choice % alphabet.size])}")
+    if app.game.ending != :crowned { check_screen(app, 24 + extra_rows % 10) }
+  }
+}
+
+test "high in the sky, her carrier's nine marks go up the thermal and then toward its eyrie" {
+  screen =
+    screen_of(app_after("n" + "dddsssssssssss dseddss tasss esssssssss dssssss e".replace(" ", "")))
+  expect screen.heights[0] == 25
+  path = [(13, 19), (13, 20), (13, 21), (13, 22), (13, 23), (13, 24), (15, 22), (17, 20), (18, 18)]
+  for turn, (x, y) in path {
+    expect screen.digits().get(Spot { x: Column(x), y: Height(y) })?.char.to_digit(10) == turn + 1
+  }
 }

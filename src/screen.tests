@@ -1,0 +1,50 @@
+// Reads a drawn screen as a player would, finding each height by the ruler at its left.
+import extra/tui { Frame, Style }
+import ./space { Column, Height, Spot }
+
+pub data Letter { char: Char, style: Style }
+
+// The rows beside the ruler, from the top one down.
+pub data Screen { header: Text, rows: List<List<Letter>>, heights: List<Height> }
+
+// The frame has to be 80 columns wide.
+pub fn Screen.new(frame: Frame) -> Screen {
+  var screen = Screen { header: frame.text().lines()[0], rows: [], heights: [] }
+  for runs in frame.runs() {
+    var row = List<Letter>()
+    for run in runs {
+      for char in run.text.chars { row.push(Letter { char, style: run.style }) }
+    }
+
+    if row[2].char is not '│' | '┊' { continue }
+    screen.heights.push(Height(text(row[..2]).trim().to_int() else panic("a row has no height")))
+    screen.rows.push(row)
+  }
+
+  screen
+}
+
+pub fn text(letters: [Letter]) -> Text {
+  var joined = ""
+  for letter in letters { joined.push_char(letter.char) }
+  joined
+}
+
+// Returns the three letters of a cell of the sky, or none if it's out of view.
+pub fn Screen.cell(self, spot: Spot) -> [Letter]? {
+  row = try @heights.find(spot.y)
+  @rows[row][3 + 3 * spot.x..6 + 3 * spot.x]
+}
+
+// Returns the letter in the middle of each cell that has a digit there.
+pub fn Screen.digits(self) -> Map<Spot, Letter> {
+  var found = Map<Spot, Letter>()
+  for index, row in @rows {
+    for x in 0..space.columns {
+      middle = row[4 + 3 * x]
+      if middle.char.is_digit() { found[Spot { x: Column(x), y: @heights[index] }] = middle }
+    }
+  }
+
+  found
+}
