@@ -50,6 +50,8 @@ pub fn draw(game: Game, watched: Size?, rows: Size, beat: Size) -> Frame {
     }
   }
 
+  // The arrows go first, so that they can't hide a bird that's really there.
+  for bird in game.birds { draw_arrow(edit camera, bird) }
   for bird in game.birds { draw_bird(edit camera, game, bird) }
   if game.ending != :caught { draw_wren(edit camera, game) }
   camera.frame
@@ -100,7 +102,7 @@ fn draw_mark(edit camera: Camera, spot: Spot, mark: Mark, background: Color) {
 }
 
 // A bird that's out of the frame is an arrow at its edge.
-fn draw_bird(edit camera: Camera, game: Game, bird: Bird) {
+fn draw_arrow(edit camera: Camera, bird: Bird) {
   color = plumage.color(bird.species)
   row = camera.top - bird.at.y
   letter = plumage.letter(bird.species)
@@ -108,9 +110,12 @@ fn draw_bird(edit camera: Camera, game: Game, bird: Bird) {
     camera.frame.put(left_edge(bird.at), 0, "▴{letter}▴", on_ink(color))
   } else if row >= camera.frame.rows {
     camera.frame.put(left_edge(bird.at), camera.frame.rows - 1, "▾{letter}▾", on_ink(color))
-  } else {
-    camera.put(bird.at, plumage.glyphs(bird, game.sky.is_perch(bird.at)), badge(color))
   }
+}
+
+fn draw_bird(edit camera: Camera, game: Game, bird: Bird) {
+  glyphs = plumage.glyphs(bird, game.sky.is_perch(bird.at))
+  camera.put(bird.at, glyphs, badge(plumage.color(bird.species)))
 }
 
 fn draw_wren(edit camera: Camera, game: Game) {
