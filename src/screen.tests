@@ -48,3 +48,6 @@ pub fn Screen.digits(self) -> Map<Spot, Letter> {
 
   found
 }
+
+// Returns a line of the list beside the sky, where each bird has three.
+pub fn Screen.roster(self, bird: Size, line: Size) -> [Letter] { @rows[3 * bird + line][60..] }

@@ -1,6 +1,6 @@
 import ./bird { Species }
 import ./plumage
-import ./screen { Screen }
+import ./screen { Screen, text }
 import ./space { Column, Height, Spot }
 
 // A Session runs the view with no terminal.
@@ -191,15 +191,33 @@ fn check_birds(app: App, screen: Screen) {
   }
 }
 
+fn check_counts(app: App, screen: Screen) {
+  game = app.game
+  expect screen.header.count("◆") == game.wren.wingbeats
+  expect screen.header.count("◇") == game.max_wingbeats - game.wren.wingbeats
+  for index, suspicion in game.suspicions {
+    title = text(screen.roster(index, 0))
+    expect title.contains("{plumage.title(game.birds[index].species)} ↑{game.birds[index].at.y} ")
+    expect title.contains("wary") == suspicion.is_wary
+    expect title.contains("▸") == (app.watched == index)
+
+    [pips, numbers] =
+      text(screen.roster(index, 2)).words().map(word => Text(word)) else panic("a count is missing")
+    expect pips.count("●") == suspicion.count and pips.char_count() == suspicion.limit
+    expect numbers == "{suspicion.count}/{suspicion.limit}"
+  }
+}
+
 fn check_screen(app: App, rows: Size) {
   screen = screen_of(app, rows)
   expect screen.heights.size == min(rows - 4, space.rows)
   for row, height in screen.heights { expect height == screen.heights[0] - row }
   check_marks(app, screen)
   check_birds(app, screen)
+  check_counts(app, screen)
 }
 
-test "on every turn of every route, the marks are where the birds then go" {
+test "on every turn of every route, the marks, the birds and the counts are true" {
   turns = along_route(each(0..levels.all.size))
 
   // The view scrolls in the shorter window, and the whole sky fits in the taller.
@@ -238,4 +256,19 @@ test "high in the sky, her carrier's nine marks go up the thermal and then towar
   for turn, (x, y) in path {
     expect screen.digits().get(Spot { x: Column(x), y: Height(y) })?.char.to_digit(10) == turn + 1
   }
+}
+
+test "the pips fill as she rides, are full as she's shaken off, and then drain" {
+  // She boards the barnyard's pigeon on turn 7.
+  (turns, expected, color) = each(
+    (6, "············ 0/12", muted),
+    (7, "●··········· 1/12", gold),
+    (17, "●●●●●●●●●●●· 11/12", gold),
+    (18, "●●●●●●●●●●●● 12/12", scenery.alarm),
+    (19, "●●●●●●●●●●●· 11/12", scenery.alarm),
+    (30, "············ 0/12", muted),
+  )
+
+  line = screen_of(app_after("d" + " ".repeat(turns - 1))).roster(1, 2)
+  expect text(line).trim() == expected and line[1].style.color == color
 }
