@@ -272,3 +272,64 @@ test "the pips fill as she rides, are full as she's shaken off, and then drain" 
   line = screen_of(app_after("d" + " ".repeat(turns - 1))).roster(1, 2)
   expect text(line).trim() == expected and line[1].style.color == color
 }
+
+test "each key flaps in its direction from the middle of its block" {
+  // The letters, the digits, and the number pad with Num Lock off, each laid out as on a keyboard.
+  block = each(
+    ["q", "w", "e", "a", "s", "d", "z", "x", "c"],
+    ["7", "8", "9", "4", "5", "6", "1", "2", "3"],
+    ["\x1b[H", "\x1b[A", "\x1b[5~", "\x1b[D", " ", "\x1b[C", "\x1b[F", "\x1b[B", "\x1b[6~"],
+  )
+
+  for index, key in block {
+    // One flap up leaves her in the open at (3, 1), with room on every side.
+    var app = App.new(), session = ui.Session.new((80, 24))
+    session.send_keys("\rw" + key)
+    _ = session.render((edit provider) => with ui.View = edit provider { show(edit app) })
+    wren = app.game.wren
+    expect (wren.at.x, wren.at.y, wren.wingbeats)
+      == if index == 4 { (3, 0, 2) } else { (2 + index % 3, 2 - index / 3, 1) }
+  }
+}
+
+test "0 taunts as t does, and Backspace undoes as u does" {
+  expect app_after("0").history == [Action.taunt] and app_after("t").history == [Action.taunt]
+  expect screen_after("dw\x7f") == screen_after("d")
+}
+
+test "being caught is no win, and u takes it back" {
+  // From the crow's tree she taunts the cloudbank's hawk, and goes on taunting as it arrives.
+  keys = "nn" + "aaassssssssss asqwssaassaa ttt".replace(" ", "")
+  caught = app_after(keys)
+  expect caught.game.ending == :caught and caught.won.is_empty()
+  expect screen_after(keys).contains("The hawk has you.")
+  expect screen_after(keys + "u") == screen_after(keys[..keys.size - 1])
+}
+
+test "a bird that's watched in one sky isn't watched in the next" {
+  expect screen_after("p\t\t\t\t\tn") == screen_after("")
+}
+
+test "undo goes back through the very games that were played" (
+  level: u8,
+  head_start: u8,
+  choices: List<u8>,
+) {
+  turns = along_route(level % levels.all.size)
+  start = head_start % turns.size
+  var app = copy turns[start], games = turns[..=start].map(turn => turn.game)
+  alphabet = "qweadzxcssstuuu"
+  for choice in choices.first_items(30) {
+    key = Char(alphabet[choice % alphabet.size])
+    press(edit app, :char(key))
+    if key == 'u' {
+      if games.size > 1 { _ = games.pop() }
+    } else if app.refusal is none {
+      games.push(app.game)
+    }
+
+    expected = games[games.size - 1]
+    expect app.game.wren == expected.wren and app.game.birds == expected.birds
+    expect app.game.suspicions == expected.suspicions and app.game.ending == expected.ending
+  }
+}
