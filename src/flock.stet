@@ -120,6 +120,21 @@ fn pursue(sky: Sky, bird: Bird, aim: Aim, flock: [Bird]) -> Bird {
   moved
 }
 
+// Whether a step in that direction is barred, or gets the bird no nearer to its target than `best`
+// is.
+spec fn is_no_nearer(
+  sky: Sky,
+  bird: Bird,
+  flock: [Bird],
+  direction: Direction,
+  best: Spot,
+) -> Bool {
+  next = bird.at.step(direction) else return true
+  next.y > min(bird.species.ceiling, sky.summit)
+    or gap(best, bird.aim.target) <= gap(next, bird.aim.target)
+    or any other in flock { other.at == next }
+}
+
 // Returns the free cell beside the bird that's nearest to its target, or its own if none is nearer.
 fn step_toward(sky: Sky, bird: Bird, flock: [Bird]) -> Spot {
   claim result.y <= max(bird.at.y, min(bird.species.ceiling, sky.summit))
@@ -129,9 +144,16 @@ fn step_toward(sky: Sky, bird: Bird, flock: [Bird]) -> Spot {
       and every other in flock { other.at != result }
   }
 
+  // A bird doesn't dawdle: no free cell beside it is nearer.
+  claim every direction: Direction { is_no_nearer(sky, bird, flock, direction, result) }
+
   ceiling = min(bird.species.ceiling, sky.summit)
   var best = bird.at
-  for direction in Direction.all {
+  for done, direction in Direction.all {
+    invariant every tried: Direction {
+      if Int(tried) < done { is_no_nearer(sky, bird, flock, tried, best) }
+    }
+
     next = bird.at.step(direction) else continue
     is_free = next.y <= ceiling and flock.all(other => other.at != next)
     if is_free and gap(next, bird.aim.target) < gap(best, bird.aim.target) { best = next }

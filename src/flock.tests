@@ -1,3 +1,5 @@
+import ./bird { Want }
+
 // Returns where the first bird of a species is after each turn.
 fn path(map: Str, species: Species, turns: Size) -> List<(Int, Int)> {
   sky = Sky(map)
@@ -72,4 +74,61 @@ test "a crow keeps within a hop of the hawk, up to its own ceiling" {
 test "a hawk hunts a pigeon in the open, which bolts for its loft" {
   expect columns("p....g...H", :hawk, 4) == [9, 9, 7, 5]
   expect columns("p....g...H", :pigeon, 5) == [1, 2, 3, 1, 0]
+}
+
+// Returns what the first bird wants on each turn. The wren is in view throughout, if she's given.
+fn wants(map: Str, turns: Size, wren: Spot? = none) -> List<Want> {
+  sky = Sky(map)
+  var flock = from_map(map), found = List<Want>()
+  for _ in 0..turns {
+    flock = fly(sky, flock, wren.map(at => Exposure { at, carrier: none }))
+    found.push(flock[0].aim.want)
+  }
+
+  found
+}
+
+test "a pigeon stays in its loft while a hawk is within 4 cells" {
+  expect columns("gp...H", :pigeon, 3) == [1, 1, 1]
+  expect columns("gp....H", :pigeon, 1) == [0]
+}
+
+test "a hawk that reaches a pigeon misses it, goes home, and sulks there for 6 turns" {
+  // The pigeon is held in the open, so that the hawk is tempted on every turn.
+  sky = Sky("H")
+  prey = Bird { ..Bird(:pigeon, Spot { x: 9, y: 0 }), at: Spot { x: 3, y: 0 } }
+  var hawk = Bird(:hawk, Spot { x: 0, y: 0 }), xs = List<Int>()
+  for _ in 0..10 {
+    hawk = fly(sky, [hawk, prey])[0]
+    xs.push(hawk.at.x)
+  }
+
+  expect xs == [2, 1, 0, 0, 0, 0, 0, 0, 0, 2]
+}
+
+test "a hawk looks for 2 turns where it saw her, and then goes home" {
+  sky = Sky("....H")
+  var flock = fly(sky, from_map("....H"), Exposure { at: Spot { x: 2, y: 0 }, carrier: none })
+  var xs: List<Int> = [flock[0].at.x]
+  for _ in 0..4 {
+    flock = fly(sky, flock)
+    xs.push(flock[0].at.x)
+  }
+
+  expect xs == [2, 2, 2, 3, 4]
+}
+
+test "a hawk that's fleeing a crow pays her no heed" {
+  expect wants("cH", 5, Spot { x: 3, y: 2 }).all(want => want is :escape)
+  expect wants(".H", 1, Spot { x: 3, y: 2 }) == [Want.stoop]
+}
+
+test "only a hawk takes any interest in her" {
+  map = each("..T\nE", "c", "p.g")
+  expect wants(map, 9, Spot { x: 1, y: 1 }) == wants(map, 9)
+}
+
+test "birds that are far away don't bend another's flight" {
+  near = "..T\n.\n.\nE"
+  expect path(near + "............p.g.cH", :eagle, 20) == path(near, :eagle, 20)
 }
