@@ -1,5 +1,5 @@
 // Reads a drawn screen as a player would, finding each height by the ruler at its left.
-import extra/tui { Frame, Style }
+import extra/tui { Color, Frame, Style }
 import ./space { Column, Height, Spot }
 
 pub data Letter { char: Char, style: Style }
@@ -35,6 +35,8 @@ pub fn Screen.cell(self, spot: Spot) -> [Letter]? {
   row = try @heights.find(spot.y)
   @rows[row][3 + 3 * spot.x..6 + 3 * spot.x]
 }
+
+pub fn Screen.background(self, spot: Spot) -> Color? { (try @cell(spot))[0].style.background }
 
 // Returns the letter in the middle of each cell that has a digit there.
 pub fn Screen.digits(self) -> Map<Spot, Letter> {

@@ -1,6 +1,7 @@
 import ./bird { Species }
 import ./plumage
 import ./screen { Screen, text }
+import ./sight { can_see }
 import ./space { Column, Height, Spot }
 
 // A Session runs the view with no terminal.
@@ -168,8 +169,20 @@ fn shown_at(screen: Screen, at: Spot) -> Spot {
   Spot { x: at.x, y: at.y.clamp(screen.heights[screen.heights.size - 1], screen.heights[0]) }
 }
 
+// The cells whose scenery and marks are behind something that flies.
+fn covered_cells(app: App, screen: Screen) -> List<Spot> {
+  app.game.birds.map(bird => shown_at(screen, bird.at)) + [app.game.wren.at]
+}
+
+fn scenery_in_view(app: App, screen: Screen) -> List<Spot> {
+  covered = covered_cells(app, screen)
+  screen.heights
+    .flat_map(y => List.filled_by(space.columns, x => Spot { x: Column(x), y }))
+    .filter(spot => not covered.has(spot))
+}
+
 fn check_marks(app: App, screen: Screen) {
-  covered = app.game.birds.map(bird => shown_at(screen, bird.at)) + [app.game.wren.at]
+  covered = covered_cells(app, screen)
   var expected = arrivals(app)
   expected.retain((spot, _) => screen.heights.has(spot.y) and not covered.has(spot))
   digits = screen.digits()
@@ -183,6 +196,14 @@ fn check_marks(app: App, screen: Screen) {
 fn check_birds(app: App, screen: Screen) {
   wren = screen.cell(app.game.wren.at) else panic("the wren is out of view")
   expect (wren[1].style.background == gold) == (app.game.ending != :caught)
+  if app.game.ending is none {
+    expect text(wren) == match app.game.wren.place {
+      :perched => "(w)"
+      :airborne => "^w^"
+      :aboard(index) => "«{plumage.letter(app.game.birds[index].species)}»"
+    }
+  }
+
   for bird in app.game.birds {
     if screen.cell(bird.at) is some(cell) {
       expect "{cell[1].char}" == plumage.letter(bird.species) or bird.at == app.game.wren.at
@@ -208,6 +229,16 @@ fn check_counts(app: App, screen: Screen) {
   }
 }
 
+// What a bird is said to be doing is what it does when Space is pressed.
+fn check_activities(app: App, screen: Screen) {
+  var later = copy app
+  press(edit later, :char(' '))
+  for index, bird in app.game.birds {
+    expect text(screen.roster(index, 1)).trim()
+      == plumage.activity(bird, later.game.birds[index].aim)
+  }
+}
+
 fn check_screen(app: App, rows: Size) {
   screen = screen_of(app, rows)
   expect screen.heights.size == min(rows - 4, space.rows)
@@ -215,6 +246,7 @@ fn check_screen(app: App, rows: Size) {
   check_marks(app, screen)
   check_birds(app, screen)
   check_counts(app, screen)
+  check_activities(app, screen)
 }
 
 test "on every turn of every route, the marks, the birds and the counts are true" {
@@ -331,5 +363,36 @@ test "undo goes back through the very games that were played" (
     expected = games[games.size - 1]
     expect app.game.wren == expected.wren and app.game.birds == expected.birds
     expect app.game.suspicions == expected.suspicions and app.game.ending == expected.ending
+  }
+}
+
+test "the cells that light up are those that the watched bird can see" {
+  for app in along_route(each(0..levels.all.size)) {
+    plain = screen_of(app)
+    var watching = copy app
+    for bird in app.game.birds {
+      press(edit watching, :tab)
+      lit = screen_of(watching)
+      for spot in scenery_in_view(app, plain) {
+        is_lit = lit.background(spot) != plain.background(spot)
+        expect is_lit == can_see(app.game.sky, bird, spot)
+      }
+    }
+  }
+}
+
+test "perches, the thin air and the crown's height are drawn where the rules have them" {
+  (level, crown_height) = each((0, 18), (1, 25), (2, 25), (3, 25), (4, 27))
+  app = app_after("n".repeat(level))
+  screen = screen_of(app, 32)
+  expect app.game.sky.summit + 1 == crown_height and screen.header.contains("♛ at {crown_height}")
+  for row, height in screen.heights { expect (screen.rows[row][2].char == '┊') == (height >= 10) }
+
+  for spot in scenery_in_view(app, screen) {
+    // A mark takes only the middle of a cell.
+    cell = screen.cell(spot) else panic("a cell is out of view")
+    looks_like_perch = (cell[0].char, cell[2].char) is ('▂', '▂') | ('∴', '∴') | ('▛', '▜')
+    expect (looks_like_perch or spot.y == 0) == app.game.sky.is_perch(spot)
+    expect (cell[1].char is '♛' | '╌') == (spot.y == crown_height)
   }
 }
