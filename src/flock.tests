@@ -121,6 +121,11 @@ test "a hawk looks for 2 turns where it saw her, and then goes home" {
 test "a hawk that's fleeing a crow pays her no heed" {
   expect wants("cH", 5, Spot { x: 3, y: 2 }).all(want => want is :escape)
   expect wants(".H", 1, Spot { x: 3, y: 2 }) == [Want.stoop]
+
+  // That holds even once the crow has been left behind.
+  fleeing = fly(Sky("cH"), from_map("cH"))[0]
+  wren = Exposure { at: Spot { x: 3, y: 2 }, carrier: none }
+  expect fly(Sky("cH"), [fleeing], wren)[0].aim.want == :escape
 }
 
 test "only a hawk takes any interest in her" {

@@ -176,6 +176,8 @@ pub fn Game.play(edit self, action: Action) {
     }
   }
 
+  claim if @ending is not none { identical(@suspicions, old @suspicions) }
+
   // A bird that she isn't with never grows more suspicious.
   claim every index, now in @suspicions {
     now.count <= (old @suspicions)[index].count or @birds[index].at == @wren.at
