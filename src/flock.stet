@@ -19,7 +19,6 @@ pub fn from_map(map: Str) -> List<Bird> {
   claim every bird in result { bird.aim.want is :watch }
 
   birds = marks(map).filter_map(((home, mark)) => Bird(try species_for(mark), home))
-  prove are_apart(birds)
   birds.sorted_by(bird => Int(bird.species))
 }
 

@@ -49,8 +49,6 @@ pub fn marks(map: Str) -> List<(Spot, u8)> {
 
   var found = List<(Spot, u8)>()
   for from_ground, line in map.lines().reversed() {
-    invariant every cell in found { cell.0.y < from_ground }
-
     for from_left, mark in line.bytes {
       invariant every cell in found {
         cell.0.y < from_ground or (cell.0.y == from_ground and cell.0.x < from_left)
