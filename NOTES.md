@@ -15,12 +15,15 @@
 
 ## Other rules
 - A flap is taken before the birds move, so she can always reach a bird in the next cell. A bird that ends its turn in her cell picks her up, even from a perch.
+- Whether she's hidden goes by where her move ends, so no bird sees a flap or a fall that ends on a perch or a bird.
 - A fall is one cell a turn, straight down. It costs nothing, isn't rest, and does no harm.
-- A carrier's count grows by 1 a turn, or by 3 for a taunt, and any other bird's drains by 1. It's full at 12 for a pigeon or an eagle, 10 for a hawk and 9 for a crow.
+- A carrier's count grows by 1 a turn, or by 3 for a taunt, starting on the turn that she boards, and any other bird's drains by 1. It's full at 12 for a pigeon or an eagle, 10 for a hawk and 9 for a crow.
 - A bird that has noticed her is wary, and won't carry her until its count is back at 0. A carrier never sees her taunt.
 - A diving hawk catches her if it reaches her in the open air, or on a perch as she taunts. That's the only way to lose, though she can be stranded on a high ledge with no wingbeats.
 - Eagles see 9 cells, hawks and pigeons 7, and crows 5. Only clouds block sight, and not from the very next cell. A pigeon in its loft can't be seen.
-- Pigeons fly no higher than 7, crows 11 and hawks 17. Birds never share a cell, and everything flies in front of the scenery.
+- A bird sees a column of rising air level with itself, or at its top from above, and can then tell how high it goes.
+- Pigeons fly no higher than 7, crows 11 and hawks 17. Birds never share a cell, so they steer round each other even unseen. Everything flies in front of the scenery.
 - A hawk never catches a pigeon. It flees once a crow is in the next cell, and hovers for 4 turns beside the nearest rising air that it saw.
+- A bird that's out of view is an arrow at the edge, unless a bird or the wren is in that cell.
 - Undo takes back the whole turn, birds and wingbeats alike, as often as the player likes.
 - Every sky is open from the start. Nothing is saved, and watching a demonstration doesn't count as a win.

@@ -19,18 +19,37 @@ Whoever flies highest will rule the birds, and the wren has only a few wingbeats
 Pigeons head for grain, crows chase hawks, hawks dive at you and flee high from crows, and eagles seek rising air. The numbers in the sky show where each bird will be in that many turns, if you keep still. Flap onto a bird, or be where it arrives, and you ride it until its suspicion count fills. Rest brings wingbeats back, but only below height 10.
 
 ## What's proved
-These hold for every turn of any sky. The claims are in src/game.stet and src/sight.stet.
-- A flap costs exactly one wingbeat, and with none left it does nothing. Unless she pays or a bird takes her, the wren can only drop.
-- Wingbeats come back only by resting on a perch or a bird below the thin air, one a turn, up to her limit.
-- A carrier keeps her until she leaves or its count fills, and drops her on that very turn. No bird turns wary before its count is full.
-- While she rests in hiding, the birds fly just as they would with no wren, and none catches her.
-- A bird sees nothing beyond its range.
+These hold for every turn of any sky. `stet prove --list-claims` lists the claims.
+
+**The wren** (src/game.stet)
+- A flap costs exactly one wingbeat and takes her one cell in its direction. With none left it does nothing.
+- If she doesn't flap, she stays on her perch or her bird, or drops one cell in the open air. Only a bird that's in her cell takes her any further.
+- Wingbeats come back only by resting on a real perch or a bird below the thin air, one a turn, up to her limit.
 - She's crowned exactly when she passes the sky's summit, which no bird ever does, and only by a flap of her own.
+- She's caught exactly when a diving hawk reaches her while she's on no bird, and is in the open air or taunting.
+
+**Suspicion** (src/game.stet)
+- Until the flight ends, a bird's count grows by 1 on each turn that it carries her, or by 3 for a taunt, from the turn that she boards. Every other bird's drains by 1.
+- A carrier keeps her until she leaves or its count fills, and drops her on that very turn. It's wary from then until its count is 0, and at no other time.
+
+**The birds** (src/game.stet, src/sight.stet, src/needs.stet, src/flock.stet)
+- If her move leaves her on a perch or a bird and she doesn't taunt, the birds fly just as they would with no wren. Her carrier never sees her.
+- A bird sees nothing beyond its range or behind a cloud. If the same things are in its sight, it chooses the same want and target, whatever else differs. That covers its choice, and not its way round other birds, which block a cell even when they're unseen.
+- A crow chases the nearest hawk that it sees. A hungry pigeon with no hawk near heads for the nearest grain that it sees. An eagle that's free heads for rising air that it sees and that goes higher, or else for home. Only a hawk dives, and only at where it saw her.
+- Birds never share a cell, outfly their speeds, climb past their ceilings or move away from their targets.
+
+**The forecast** (src/forecast.stet, src/picture.stet, src/app.stet)
+- It plays the same turns as resting does. Each mark gives a turn on which a bird of that species is in that cell, and none of the next 3 turns is left out, or of the next 9 for her carrier and the watched bird. Where two fall on one cell, the earlier is kept. Drawing the marks is only tested.
+
+The claims are about calls that return, so they don't rule out a panic.
 
 ## What's only tested
-- What each species does about what it sees, that clouds block sight, and when a hawk catches her.
-- That the forecast comes true, and that the screen shows the real counts.
+- The numbers that the claims take from the code: each species' range, patience, ceiling and speeds, and the height of the thin air.
+- Reading a map into perches, clouds, grain, thermals and birds.
+- The rest of each species' habits, such as when a hawk dives, hunts or flees, how long a bird stays, and that it gets where it's going.
+- That the screen shows the real marks, birds, counts, sight and perches. The marks, birds and counts are read back from the screen on every turn of each sky's route, with the view scrolled and not, and under generated play.
 - That each sky can be won from its start, and that an eagle reaches its summit.
-- The keys, undo, the advice and the handling of the terminal.
+- Which key is which direction, undo, the advice and the handling of the terminal.
 
-The maps are checked at run time, as each sky starts.
+## What's checked at run time
+As each sky starts, its map has to fit, use only known marks, have a wren, and have nobody above its summit.
