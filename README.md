@@ -44,7 +44,7 @@ These hold for every turn of any sky. `stet prove --list-claims` lists the claim
 The claims are about calls that return, so they don't rule out a panic.
 
 ## What's only tested
-- The numbers that the claims take from the code: each species' range, patience, ceiling and speeds, and the height of the thin air.
+- The numbers that the claims take from the code: each species' range, patience, ceiling and speeds, and the height of the thin air. The claims also share its measure of how near a target is (`gap`), and of when a bird is free (`Aim.is_done`).
 - Reading a map into perches, clouds, grain, thermals and birds.
 - The rest of each species' habits, such as when a hawk dives, hunts or flees, how long a bird stays, and that it gets where it's going.
 - That the screen shows the real marks, birds, counts, sight and perches. The marks, birds and counts are read back from the screen on every turn of each sky's route, with the view scrolled and not, and under generated play.
