@@ -57,3 +57,11 @@ test "whatever she does, birds keep apart, under their ceilings and within their
     }
   }
 }
+
+test "a hawk that's chased into the corner by the rookery's loft gets out again" {
+  var game = rookery.start()
+  keys = "sssssssssweseewssqssssassssqqsacstssaxsssstswqssqsqsed" + "s".repeat(60)
+  for action in route.actions(keys) { game.play(action) }
+  hawk = game.birds.first_where(bird => bird.species is :hawk) else panic("there's no hawk")
+  expect hawk.at == hawk.home
+}
