@@ -1,5 +1,9 @@
+import ./bird { Bird, Species }
+import ./flock
 import ./game { Action }
 import ./route
+import ./sky { Sky }
+import ./space { Direction, Spot }
 
 test "every sky can be won by its route" {
   level = all[each(0..all.size)]
@@ -64,4 +68,42 @@ test "a hawk that's chased into the corner by the rookery's loft gets out again"
   for action in route.actions(keys) { game.play(action) }
   hawk = game.birds.first_where(bird => bird.species is :hawk) else panic("there's no hawk")
   expect hawk.at == hawk.home
+}
+
+// Whether the hawk gets as high as it can fly, with the birds left to themselves.
+fn gets_away(sky: Sky, birds: [Bird], hawk: Size) -> Bool {
+  var later = copy birds
+  for _ in 0..40 {
+    later = flock.fly(sky, later)
+    if later[hawk].at.y == Species.hawk.ceiling { return true }
+  }
+
+  false
+}
+
+test "wherever in a sky the crow catches up with a hawk, the hawk gets away" {
+  game = all[each(1..all.size)].start()
+  direction = each(Direction.all)
+  crow = game.birds.find_where(bird => bird.species is :crow) else panic("there's no crow")
+  hawk = game.birds.find_where(bird => bird.species is :hawk) else panic("there's no hawk")
+  for x in 0..space.columns {
+    for y in 0..=Species.crow.ceiling {
+      var birds = copy game.birds
+      birds[crow].at = Spot { x, y }
+      birds[hawk].at = birds[crow].at.step(direction) else continue
+      if Set.of(birds.map(bird => bird.at)).size < birds.size { continue }
+      expect gets_away(game.sky, birds, hawk)
+    }
+  }
+}
+
+test "a crow and a pigeon in its loft can't pin a hawk, wherever the rising air is" {
+  sky = Sky(".".repeat(each(0, 1, 2, 9, 16, 17, 18)) + "T" + "\n.".repeat(20))
+  hawk = Bird(:hawk, Spot { x: each(0, 1, 2, 9, 16, 17, 18), y: 3 })
+  neighbors = Direction.all.filter_map(direction => hawk.at.step(direction))
+  for crow in neighbors {
+    for loft in neighbors.filter(spot => spot != crow) {
+      expect gets_away(sky, [hawk, Bird(:crow, crow), Bird(:pigeon, loft)], 0)
+    }
+  }
 }
