@@ -23,7 +23,7 @@
 - Eagles see 9 cells, hawks and pigeons 7, and crows 5. Only clouds block sight, and not from the very next cell. A pigeon in its loft can't be seen.
 - A bird sees a column of rising air level with itself, or at its top from above, and can then tell how high it goes.
 - Pigeons fly no higher than 7, crows 11 and hawks 17. Birds never share a cell, so they steer round each other even unseen. Everything flies in front of the scenery.
-- A hawk never catches a pigeon. It flees once a crow is in the next cell, and hovers for 4 turns beside the nearest rising air that it saw.
+- A hawk never catches a pigeon. It flees once a crow is in the next cell, and hovers for 4 turns beside the nearest rising air that it saw. It never makes for the sky's first or last column.
 - A bird that's out of view is an arrow at the edge, unless a bird or the wren is in that cell.
 - Undo takes back the whole turn, birds and wingbeats alike, as often as the player likes.
 - Every sky is open from the start. Nothing is saved, and watching a demonstration doesn't count as a win.

@@ -132,11 +132,13 @@ fn hawk(bird: Bird, seen: [Sighting]) -> Aim {
   Aim { want: :hunt, target: prey }
 }
 
-// A hawk escapes as high as it can go, beside the nearest rising air if it sees any.
+// A hawk escapes as high as it can go, beside the nearest rising air if it sees any. It keeps off
+// the edges of the sky, where two birds are enough to bar its way up.
 fn refuge(bird: Bird, seen: [Sighting]) -> Spot {
   lifts = seen.filter(sighting => sighting.thing is :rising_air(_))
   lift = lifts.min_by(found => bird.at.distance(found.at))?.at else bird.at
-  Spot { x: Column(lift.x + (bird.at.x - lift.x).sign()), y: bird.species.ceiling }
+  x = lift.x + (bird.at.x - lift.x).sign()
+  Spot { x: Column(x.clamp(1, space.columns - 2)), y: bird.species.ceiling }
 }
 
 // An eagle takes the nearest rising air that goes higher than it is. When it sees none, it goes
