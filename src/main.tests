@@ -19,6 +19,15 @@ test "Esc quits, and the terminal is put back" {
   expect Stdout.out.contains("Wingbeats")
 }
 
+test "a key that's pressed with Alt doesn't quit, and takes no turn" {
+  // A terminal sends Esc and then the key: here Alt-D, a Mac's Option-Left, and Alt-Backspace.
+  run_as_written()
+  Stdin.after(1s, "\r")
+  Stdin.after(2s, each("\x1bd", "\x1bb", "\x1b\x7f"))
+  Stdin.after(3s, "\x03")
+  expect main() == 130 and not Stdout.out.contains("◇")
+}
+
 test "Ctrl-C isn't a success" {
   run_as_written()
   Stdin.after(1s, "\x03")
