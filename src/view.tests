@@ -396,3 +396,19 @@ test "perches, the thin air and the crown's height are drawn where the rules hav
     expect (cell[1].char is '♛' | '╌') == (spot.y == crown_height)
   }
 }
+
+fn shows_rising_air(screen: Screen, spot: Spot) -> Bool {
+  screen.cell(spot) is some(cell) and cell[1].char is '↑' | '┊' | '┬'
+}
+
+test "the rising air that the rookery's hawk flees toward is among the cells that it sees" {
+  keys = "n" + "sssssssswessweesssdsdedw"
+  aim = app_after(keys + " ").game.birds[1].aim
+  expect aim.want == :escape and aim.target.x == 12
+
+  app = app_after(keys)
+  hawk = app.game.birds[1]
+  screen = screen_of(app, 32)
+  expect scenery_in_view(app, screen)
+    .any(spot => shows_rising_air(screen, spot) and can_see(app.game.sky, hawk, spot))
+}
