@@ -1,7 +1,7 @@
-import ./bird { Species }
+import ./bird { Bird, Species }
 import ./plumage
 import ./screen { Screen, text }
-import ./sight { can_see }
+import ./sight { can_see, look }
 import ./space { Column, Height, Spot }
 
 // A Session runs the view with no terminal.
@@ -411,4 +411,19 @@ test "the rising air that the rookery's hawk flees toward is among the cells tha
   screen = screen_of(app, 32)
   expect scenery_in_view(app, screen)
     .any(spot => shows_rising_air(screen, spot) and can_see(app.game.sky, hawk, spot))
+}
+
+test "rising air and grain are drawn in just the cells where a bird finds them" {
+  app = app_after("n".repeat(each(0..levels.all.size)))
+  screen = screen_of(app, 32)
+  digits = screen.digits()
+  for spot in scenery_in_view(app, screen) {
+    here = look(app.game.sky, Bird(:crow, spot), [], none).filter(seen => seen.at == spot)
+    cell = screen.cell(spot) else panic("a cell is out of view")
+    expect (cell[0].char == '∴') == here.any(seen => seen.thing is :grain)
+
+    // A mark takes the middle of a cell.
+    if digits.has(spot) { continue }
+    expect shows_rising_air(screen, spot) == here.any(seen => seen.thing is :rising_air(_))
+  }
 }
