@@ -21,7 +21,7 @@
 - A bird that has noticed her is wary, and won't carry her until its count is back at 0. A carrier never sees her taunt.
 - A diving hawk catches her if it reaches her in the open air, or on a perch as she taunts. That's the only way to lose, though she can be stranded on a high ledge with no wingbeats.
 - Eagles see 9 cells, hawks and pigeons 7, and crows 5. Only clouds block sight, and not from the very next cell. A pigeon in its loft can't be seen.
-- A bird sees a column of rising air level with itself, or at its top from above, and can then tell how high it goes.
+- A column of rising air reaches the ground, in front of the scenery. A bird sees it level with itself, or at its top from above, and can then tell how high it goes.
 - Pigeons fly no higher than 7, crows 11 and hawks 17. Birds never share a cell, so they steer round each other even unseen. Everything flies in front of the scenery.
 - A hawk never catches a pigeon. It flees once a crow is in the next cell, and hovers for 4 turns beside the nearest rising air that it saw. It never makes for the sky's first or last column.
 - A bird that's out of view is an arrow at the edge, unless a bird or the wren is in that cell.

@@ -1,10 +1,10 @@
 // Draws a game: the scenery, and then whatever flies in front of it.
-import extra/tui { Color, Frame, Style }
+import extra/tui { Frame, Style }
 import ./bird { Bird, Species }
 import ./forecast
 import ./game { Game }
 import ./plumage
-import ./scenery { backdrop, badge, gold, muted, on_ink }
+import ./scenery { backdrop, badge, gold, muted, on_ink, rising_air, warm }
 import ./sight { can_see }
 import ./sky { thin_air }
 import ./space { Spot }
@@ -26,6 +26,10 @@ fn Camera.put(edit self, spot: Spot, glyphs: Str, style: Style) {
   @frame.put(left_edge(spot), @top - spot.y, glyphs, style)
 }
 
+fn Camera.put_in_middle(edit self, spot: Spot, glyph: Str, style: Style) {
+  @frame.put(left_edge(spot) + 1, @top - spot.y, glyph, style)
+}
+
 // Keeps the wren a little below the middle, since what matters is mostly above her.
 fn top_height(game: Game, rows: Size) -> Int {
   (game.wren.at.y + rows * 3 / 5).clamp(
@@ -41,11 +45,15 @@ pub fn draw(game: Game, watched: Size?, rows: Size, beat: Size) -> Frame {
     draw_ruler(edit camera, y, is_wrens: y == game.wren.at.y)
     for x in 0..space.columns {
       spot = Spot { x, y }
-      var sprite = backdrop(game.sky, spot, beat)
+      var sprite = backdrop(game.sky, spot)
       if watched is some(index) and can_see(game.sky, game.birds[index], spot) { sprite.light_up() }
       camera.put(spot, sprite.glyphs, sprite.style)
+      background = sprite.style.background
       if marks.get(spot) is some(mark) {
-        draw_mark(edit camera, spot, mark, sprite.style.background)
+        style = Style { color: plumage.color(mark.species), background, bold: true }
+        camera.put_in_middle(spot, "{mark.turns}", style)
+      } else if rising_air(game.sky, spot, beat) is some(glyph) {
+        camera.put_in_middle(spot, glyph, Style { color: warm, background })
       }
     }
   }
@@ -94,11 +102,6 @@ fn forecast_marks(game: Game, watched: Size?) -> Map<Spot, Mark> {
   }
 
   marks
-}
-
-fn draw_mark(edit camera: Camera, spot: Spot, mark: Mark, background: Color) {
-  style = Style { color: plumage.color(mark.species), background, bold: true }
-  camera.frame.put(left_edge(spot) + 1, camera.top - spot.y, "{mark.turns}", style)
 }
 
 // A bird that's out of the frame is an arrow at its edge.

@@ -5,6 +5,7 @@ import ./space { Height, Spot }
 
 pub const gold = Color.rgb(255, 205, 80)
 pub const alarm = Color.rgb(255, 110, 100)
+pub const warm = Color.rgb(226, 170, 120)
 pub const ink = Color.rgb(14, 16, 30)
 pub const pale = Color.rgb(225, 230, 240)
 pub const muted = Color.rgb(140, 152, 180)
@@ -72,33 +73,20 @@ fn mass(sky: Sky, spot: Spot, textures: [Str], color: Color, fill: Color) -> Spr
   sprite(textures[speckle(spot) % textures.size], color, fill)
 }
 
-// Rising air is drawn from its top down to whatever it rises from.
-fn is_rising(sky: Sky, spot: Spot) -> Bool {
-  top = sky.thermals.first_where(found => found.x == spot.x and found.y >= spot.y) else return false
-  for y in spot.y..=top.y {
-    if y == 0 or sky.tile(Spot { x: spot.x, y }) is not :air | :cloud { return false }
-  }
-
-  true
+// Rising air reaches from its top to the ground, in front of the scenery. This is the middle of the
+// cell, if it has any. `beat` counts the frames of the animation.
+pub fn rising_air(sky: Sky, spot: Spot, beat: Size) -> Str? {
+  if sky.thermals.has(spot) { return "┬" }
+  if not sky.thermals.any(top => top.x == spot.x and top.y > spot.y) { return none }
+  ["↑", "┊", "┊"][(spot.y + 2 * (beat % 3)) % 3]
 }
 
-fn thermal(sky: Sky, spot: Spot, beat: Size) -> Sprite {
-  glyphs = if sky.thermals.has(spot) {
-    "╭┬╮"
-  } else {
-    [" ↑ ", " ┊ ", " ┊ "][(spot.y + 2 * (beat % 3)) % 3]
-  }
-
-  sprite(glyphs, :rgb(226, 170, 120), air_color(spot.y))
-}
-
-// `beat` counts the frames of the animation.
-pub fn backdrop(sky: Sky, spot: Spot, beat: Size) -> Sprite {
+pub fn backdrop(sky: Sky, spot: Spot) -> Sprite {
   air = air_color(spot.y)
   wood = Color.rgb(226, 186, 130)
   foliage = Color.rgb(34, 88, 56)
   match sky.tile(spot) {
-    :air if is_rising(sky, spot) => thermal(sky, spot, beat)
+    :air if sky.thermals.has(spot) => sprite("╭ ╮", warm, air)
     :air if spot.y == sky.summit + 1 =>
       sprite(if spot.x % 3 == 0 { " ♛ " } else { "╌╌╌" }, gold, air)
     :air => open_air(spot)
