@@ -1,4 +1,5 @@
 // Reads a drawn screen as a player would, finding each height by the ruler at its left.
+import colors { ColorSupport }
 import extra/tui { Color, Frame, Style }
 import ./space { Column, Height, Spot }
 
@@ -22,6 +23,17 @@ pub fn Screen.new(frame: Frame) -> Screen {
   }
 
   screen
+}
+
+// Returns the frame as a terminal with only those colors shows it.
+pub fn on_terminal(frame: Frame, palette: ColorSupport) -> Frame {
+  var pane = tui.Pane.new(80, tui.Dimension(frame.rows), 0)
+  _ = pane.push(frame.runs().map(runs => tui.format_runs(runs, palette)).join("\r\n"))
+  pane.frame(0)
+}
+
+pub fn Letter.is_legible(self) -> Bool {
+  @char != ' ' and (@style.color is :usual or @style.color != @style.background)
 }
 
 pub fn text(letters: [Letter]) -> Text {

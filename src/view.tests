@@ -1,6 +1,7 @@
+import colors { ColorSupport }
 import ./bird { Bird, Species }
 import ./plumage
-import ./screen { Screen, text }
+import ./screen { Screen, on_terminal, text }
 import ./sight { can_see, look }
 import ./space { Column, Height, Spot }
 
@@ -426,4 +427,20 @@ test "rising air and grain are drawn in just the cells where a bird finds them" 
     if digits.has(spot) { continue }
     expect shows_rising_air(screen, spot) == here.any(seen => seen.thing is :rising_air(_))
   }
+}
+
+fn screen_in(palette: ColorSupport, app: App) -> Screen {
+  var frame = Frame.new((80, 32))
+  draw(edit frame, app)
+  Screen(on_terminal(frame, palette))
+}
+
+test "with 16 colors, a cloud and a bird's sight don't look like the empty sky" {
+  screen = screen_in(:ansi16, app_after("nn\t\t"))
+
+  // In the cloudbank, the first is in a cloud, and the second is in the hawk's sight.
+  spot = each(Spot { x: 12, y: 10 }, Spot { x: 9, y: 13 })
+  cell = screen.cell(spot) else panic("a cell is out of view")
+  expect cell.any(letter => letter.is_legible())
+    or screen.background(spot) != screen.background(Spot { x: 18, y: spot.y })
 }
