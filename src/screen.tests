@@ -17,6 +17,8 @@ pub fn Screen.new(frame: Frame) -> Screen {
       for char in run.text.chars { row.push(Letter { char, style: run.style }) }
     }
 
+    // Plain blanks at the end of a row are left out of its runs.
+    row.grow_to(frame.columns, Letter { char: ' ', style: Style {} })
     if row[2].char is not '│' | '┊' { continue }
     screen.heights.push(Height(text(row[..2]).trim().to_int() else panic("a row has no height")))
     screen.rows.push(row)

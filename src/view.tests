@@ -444,3 +444,30 @@ test "with 16 colors, a cloud and a bird's sight don't look like the empty sky" 
   expect cell.any(letter => letter.is_legible())
     or screen.background(spot) != screen.background(Spot { x: 18, y: spot.y })
 }
+
+fn check_legible(app: App, screen: Screen) {
+  game = app.game
+  for spot in covered_cells(app, screen) {
+    expect screen.cell(spot) is some(cell) and cell.all(letter => letter.is_legible())
+  }
+
+  for _, digit in screen.digits() { expect digit.is_legible() }
+  for spot in scenery_in_view(app, screen) {
+    cell = screen.cell(spot) else panic("a cell is out of view")
+    if game.sky.tile(spot).is_perch { expect cell[0].is_legible() }
+    if game.sky.tile(spot) is :cloud { expect cell[0].is_legible() or cell[2].is_legible() }
+    if shows_rising_air(screen, spot) { expect cell[1].is_legible() }
+
+    is_lit = app.watched is some(index) and can_see(game.sky, game.birds[index], spot)
+    if is_lit and game.sky.tile(spot) is :air and spot.y > 0 { expect cell[1].is_legible() }
+  }
+}
+
+test "birds, marks, perches, clouds, rising air and sight can be made out on any terminal" {
+  palette = each(ColorSupport.no_color, :ansi16, :ansi256, :true_color)
+  for turn, app in along_route(each(0..levels.all.size)) {
+    var watching = copy app
+    type_keys(edit watching, "\t".repeat(turn % (app.game.birds.size + 1)))
+    check_legible(watching, screen_in(palette, watching))
+  }
+}
