@@ -10,6 +10,10 @@ pub const ink = Color.rgb(14, 16, 30)
 pub const pale = Color.rgb(225, 230, 240)
 pub const muted = Color.rgb(140, 152, 180)
 
+// These are gray, since a terminal with 16 colors shows anything bluish as the sky's own blue.
+const haze = Color.rgb(184, 188, 196)
+const cloud_fill = Color.rgb(122, 126, 138)
+
 pub fn on_ink(color: Color) -> Style { Style { color, background: ink } }
 
 pub fn badge(color: Color) -> Style { Style { color: ink, background: color, bold: true } }
@@ -22,13 +26,13 @@ pub fn dark_frame(size: (Int, Int)) -> Frame {
 
 pub data Sprite { glyphs: Text, style: Style }
 
-// Shows that a cell is in a bird's sight. The dot is for a terminal that has no colors.
+// Shows that a cell is in a bird's sight. The dot is for a terminal that has few colors or none.
 pub fn Sprite.light_up(edit self) {
   if @style.background is :rgb(red, green, blue) {
     @style.background = :rgb(lighter(red), lighter(green), lighter(blue))
   }
 
-  if @glyphs == "   " { @glyphs = " · " }
+  if @glyphs.starts_with("  ") { (@glyphs, @style.color) = (" · ", haze) }
 }
 
 fn lighter(level: u8) -> u8 { level + (255 - level) / 7 }
@@ -93,7 +97,7 @@ pub fn backdrop(sky: Sky, spot: Spot) -> Sprite {
     :ledge => sprite("▂▂▂", wood, air)
     :grain => sprite("∴∵∴", :rgb(255, 226, 110), open_air(spot).style.background)
     :loft => sprite("▛▀▜", wood, :rgb(60, 36, 36))
-    :cloud => mass(sky, spot, ["   ", " ~ ", "   "], :rgb(150, 164, 192), :rgb(112, 128, 162))
+    :cloud => mass(sky, spot, ["~  ", " ~~", "~ ~"], haze, cloud_fill)
     :branch => sprite("▂▂▂", wood, foliage)
     :leaves => mass(sky, spot, ["\" ,", " ; ", ", \""], :rgb(70, 136, 78), foliage)
     :trunk => sprite("▐█▌", :rgb(96, 68, 48), open_air(spot).style.background)
