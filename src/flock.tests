@@ -64,6 +64,11 @@ test "a hawk with a crow at its tail climbs to its ceiling, beside rising air" {
   expect route[0] == (2, 1) and route[16..].all(spot => spot == (5, 17))
 }
 
+test "a hawk that takes fright in rising air hovers beside it, out of the eagle's way" {
+  route = path("..T" + "\n.".repeat(19) + "\n.cH", :hawk, 21)
+  expect route[16..].all(spot => spot == (1, 17) or spot == (3, 17))
+}
+
 test "a crow keeps within a hop of the hawk, up to its own ceiling" {
   crows = path("cH", :crow, 13)
   hawks = path("cH", :hawk, 13)
