@@ -135,6 +135,15 @@ fn hawk(bird: Bird, seen: [Sighting]) -> Aim {
 // A hawk escapes as high as it can go, beside the nearest rising air if it sees any. It keeps off
 // the edges of the sky, where two birds are enough to bar its way up.
 fn refuge(bird: Bird, seen: [Sighting]) -> Spot {
+  claim result.y == bird.species.ceiling and 0 < result.x < space.columns - 1
+  claim if any lift in seen { lift.thing is :rising_air(_) } {
+    any lift in seen {
+      lift.thing is :rising_air(_) and (result.x - lift.at.x).abs() == 1 and every other in seen {
+        if other.thing is :rising_air(_) { bird.at.distance(lift.at) <= bird.at.distance(other.at) }
+      }
+    }
+  }
+
   lifts = seen.filter(sighting => sighting.thing is :rising_air(_))
   lift = lifts.min_by(found => bird.at.distance(found.at))?.at else bird.at
   x = lift.x + (bird.at.x - lift.x).sign()
