@@ -145,9 +145,17 @@ fn refuge(bird: Bird, seen: [Sighting]) -> Spot {
   }
 
   lifts = seen.filter(sighting => sighting.thing is :rising_air(_))
-  lift = lifts.min_by(found => bird.at.distance(found.at))?.at else bird.at
-  x = lift.x + (bird.at.x - lift.x).sign()
-  Spot { x: Column(x.clamp(1, space.columns - 2)), y: bird.species.ceiling }
+  x = match lifts.min_by(found => bird.at.distance(found.at)) {
+    some(lift) => beside(lift.at.x, from: bird.at.x)
+    none => bird.at.x.clamp(1, space.columns - 2)
+  }
+
+  Spot { x: Column(x), y: bird.species.ceiling }
+}
+
+// Returns the column next to `x` that's nearer to `from`, unless that one is an edge of the sky.
+fn beside(x: Column, from: Column) -> Int {
+  if x <= 1 or (from > x and x < space.columns - 2) { x + 1 } else { x - 1 }
 }
 
 // An eagle takes the nearest rising air that goes higher than it is. When it sees none, it goes
