@@ -471,3 +471,9 @@ test "birds, marks, perches, clouds, rising air and sight can be made out on any
     check_legible(watching, screen_in(palette, watching))
   }
 }
+
+test "the offer of a taunt isn't cut off when she's stranded with an eagle on its way" {
+  screen = screen_after("p" + "sssssssssqqwessssssqqqssssqassasaqzswsssssssssssqqqa")
+  expect screen.contains("Stranded") and screen.contains("[space] eagle")
+  expect screen.contains("[t] lures a hawk")
+}
