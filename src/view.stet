@@ -99,10 +99,13 @@ fn draw_game(edit page: Frame, app: App) {
 
   if app.game.ending == :crowned and not app.is_demonstrating() { draw_crowning(edit page, app) }
 
-  status = status_of(app)
-  page.put(1, footer, status.text, on_ink(tone_color(status.tone)))
-  page.put(1, footer + 1, app.level().tip, on_ink(muted))
-  page.put(1, footer + 2, key_help, on_ink(muted))
+  draw_footer(edit page, footer, status_of(app), app.level().tip)
+}
+
+fn draw_footer(edit page: Frame, row: Int, status: Advice, tip: Str) {
+  page.put(1, row, status.text, on_ink(tone_color(status.tone)))
+  page.put(1, row + 1, tip, on_ink(muted))
+  page.put(1, row + 2, key_help, on_ink(muted))
 }
 
 fn draw_header(edit page: Frame, app: App) {

@@ -1,5 +1,6 @@
 import colors { ColorSupport }
 import ./bird { Bird, Species }
+import ./game { Game }
 import ./plumage
 import ./screen { Screen, on_terminal, text }
 import ./sight { can_see, look }
@@ -476,4 +477,17 @@ test "the offer of a taunt isn't cut off when she's stranded with an eagle on it
   screen = screen_after("p" + "sssssssssqqwessssssqqqssssqassasaqzswsssssssssssqqqa")
   expect screen.contains("Stranded") and screen.contains("[space] eagle")
   expect screen.contains("[t] lures a hawk")
+}
+
+test "all of the advice is shown, however many birds are in reach" {
+  // No sky has more than five birds. The hawk in the top row is one that a taunt would lure.
+  crowd = "ppEc".first_bytes(each(0..=4)).pad_end(4, '.')
+  map = "{crowd[..3]}...H\n{crowd[3..]}w=" + "\n.".repeat(each(0, 12))
+  var game = Game(map, each(1, 3)), page = Frame.new((80, 3))
+  for action in route.actions(each("", "d", "q", "dasss")) { game.play(action) }
+
+  status = advice.advise(game)
+  draw_footer(edit page, 0, status, "A tip.")
+  said = status.text.words().list()
+  expect page.text().words().list().first_items(said.size) == said
 }
