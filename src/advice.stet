@@ -6,7 +6,11 @@ import ./route
 import ./sky { thin_air }
 
 pub type Tone = calm | chance | danger
-pub data Advice { tone: Tone, text: Text }
+
+// Each offer is a key, and what it would get her.
+pub data Advice { tone: Tone, text: Text, offers: List<Text> = [] }
+
+pub fn Advice.line(self) -> Text { ([@text] + @offers).join("  ") }
 
 pub table explain(refusal: Refusal) -> Str {
   :game_over       => "This flight is over."
@@ -30,14 +34,14 @@ pub fn advise(game: Game) -> Advice {
         return Advice { tone: :chance, text: "Nobody flies higher than this. Flutter now! [w]" }
       }
 
-      openings = chances(game)
+      offers = chances(game)
       (tone, text) = if warning(game) is some(threat) {
         (Tone.danger, threat)
       } else {
-        (if openings.is_empty() { Tone.calm } else { Tone.chance }, situation(game))
+        (if offers.is_empty() { Tone.calm } else { Tone.chance }, situation(game))
       }
 
-      Advice { tone, text: text + openings.join("") }
+      Advice { tone, text, offers }
     }
   }
 }
@@ -81,11 +85,11 @@ fn chances(game: Game) -> List<Text> {
     if index != game.wren.carrier() and not reached.has(index) {
       reached.push(index)
       key: Text = if action is :rest { "space" } else { "{letter}" }
-      found.push("  [{key}] {name(game, index)}")
+      found.push("[{key}] {name(game, index)}")
     }
   }
 
-  if is_taunt_useful(game) { found.push("  [t] lures a hawk") }
+  if is_taunt_useful(game) { found.push("[t] lures a hawk") }
   found
 }
 

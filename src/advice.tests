@@ -1,7 +1,7 @@
 fn said(map: Str, letters: Str) -> Text {
   var game = Game(map, 3)
   for action in route.actions(letters) { game.play(action) }
-  advise(game).text
+  advise(game).line()
 }
 
 expect said("w", "") == "Hidden on a perch."

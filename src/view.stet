@@ -102,9 +102,17 @@ fn draw_game(edit page: Frame, app: App) {
   draw_footer(edit page, footer, status_of(app), app.level().tip)
 }
 
+// Offers that don't fit on the advice's line take the tip's.
 fn draw_footer(edit page: Frame, row: Int, status: Advice, tip: Str) {
-  page.put(1, row, status.text, on_ink(tone_color(status.tone)))
-  page.put(1, row + 1, tip, on_ink(muted))
+  style = on_ink(tone_color(status.tone))
+  if status.line().char_count() < page.columns {
+    page.put(1, row, status.line(), style)
+    page.put(1, row + 1, tip, on_ink(muted))
+  } else {
+    page.put(1, row, status.text, style)
+    page.put(1, row + 1, status.offers.join("  "), style)
+  }
+
   page.put(1, row + 2, key_help, on_ink(muted))
 }
 

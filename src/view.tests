@@ -488,6 +488,6 @@ test "all of the advice is shown, however many birds are in reach" {
 
   status = advice.advise(game)
   draw_footer(edit page, 0, status, "A tip.")
-  said = status.text.words().list()
+  said = status.line().words().list()
   expect page.text().words().list().first_items(said.size) == said
 }
