@@ -491,3 +491,7 @@ test "all of the advice is shown, however many birds are in reach" {
   said = status.line().words().list()
   expect page.text().words().list().first_items(said.size) == said
 }
+
+test "in a tall window, the banner doesn't hide her as she wins the barnyard" {
+  expect screen_after(levels.all[0].route.replace(" ", ""), (100, 40)).contains("\\♛/")
+}
