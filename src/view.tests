@@ -495,3 +495,13 @@ test "all of the advice is shown, however many birds are in reach" {
 test "in a tall window, the banner doesn't hide her as she wins the barnyard" {
   expect screen_after(levels.all[0].route.replace(" ", ""), (100, 40)).contains("\\♛/")
 }
+
+test "the crowning shows her, the eagle below her and the banner, in any sky and any window" {
+  level = each(0..levels.all.size)
+  app = app_after("n".repeat(level) + levels.all[level].route.replace(" ", ""))
+  screen = screen_of(app, each(24..=33))
+  expect screen.cell(app.game.wren.at) is some(wren) and text(wren) == "\\♛/"
+  expect screen.cell(Spot { ..app.game.wren.at, y: app.game.sky.summit }) is some(eagle)
+    and eagle[1].char == 'E'
+  expect screen.rows.any(row => text(row).contains("THE WREN GOES HIGHER"))
+}
