@@ -143,10 +143,12 @@ fn draw_crowning(edit page: Frame, app: App) {
     "",
   ]
 
+  // She wins near the top of the sky, so the banner keeps to the lower part.
+  top = page.rows - 16
   width = 35
   for index, line in lines {
     centered = (" ".repeat((width - line.char_count()) / 2) + line).pad_end(width)
-    page.put((picture.width - width) / 2 + 2, 8 + index, centered, scenery.badge(gold))
+    page.put((picture.width - width) / 2 + 2, top + index, centered, scenery.badge(gold))
   }
 }
 
