@@ -505,3 +505,9 @@ test "the crowning shows her, the eagle below her and the banner, in any sky and
     and eagle[1].char == 'E'
   expect screen.rows.any(row => text(row).contains("THE WREN GOES HIGHER"))
 }
+
+test "a hawk that has her hidden on its back isn't said to dive at her" {
+  app = app_after("nn" + "sssssssqwssqqqsszaw")
+  expect app.game.wren.place == :aboard(1) and app.game.birds[1].aim.want == :stoop
+  expect text(screen_of(app).roster(1, 1)).trim() == "looks for you"
+}
