@@ -511,3 +511,24 @@ test "a hawk that has her hidden on its back isn't said to dive at her" {
   expect app.game.wren.place == :aboard(1) and app.game.birds[1].aim.want == :stoop
   expect text(screen_of(app).roster(1, 1)).trim() == "looks for you"
 }
+
+test "a hawk is said to dive at her just when it's making for her, whatever she does next" {
+  for on_route in along_route(each(1..levels.all.size)) {
+    for key in "qweadzxcst".chars {
+      var app = copy on_route
+      press(edit app, :char(key))
+      if app.game.ending is not none { continue }
+
+      screen = screen_of(app)
+      var later = copy app
+      press(edit later, :char(' '))
+      for index, bird in later.game.birds {
+        is_coming = bird.aim.want is :stoop
+          and bird.aim.target == later.game.wren.at
+          and app.game.birds[index].at != bird.aim.target
+          and app.game.wren.place != :aboard(index)
+        expect text(screen.roster(index, 1)).contains("dives at you") == is_coming
+      }
+    }
+  }
+}
