@@ -1,6 +1,7 @@
 // How the birds look, and the words for what they're doing.
 import extra/tui { Color }
 import ./bird { Aim, Bird, Species }
+import ./space { Spot }
 
 pub table color(species: Species) -> Color {
   :eagle  => :rgb(255, 255, 255)
@@ -23,11 +24,12 @@ pub table letter(species: Species) -> Str {
   :pigeon => "p"
 }
 
-pub fn activity(bird: Bird, aim: Aim) -> Text {
+// `wren` is where she'll be, or none if she's on this bird.
+pub fn activity(bird: Bird, aim: Aim, wren: Spot?) -> Text {
   has_arrived = bird.at == aim.target
   match aim.want {
     :watch => if has_arrived { "keeps watch" } else { "heads home" }
-    :stoop => if has_arrived { "looks for you" } else { "dives at you!" }
+    :stoop => if has_arrived or wren != aim.target { "looks for you" } else { "dives at you!" }
     :hunt => "hunts a pigeon"
     :shelter => if has_arrived { "hides from a hawk" } else { "flees a hawk" }
     :mob => "chases a hawk"

@@ -1,10 +1,12 @@
 import ./bird { Want }
-import ./space { Spot }
 
 // What a bird is said to be doing on its way to a target at height 5, and once it's there.
 fn words(want: Want) -> (Text, Text) {
   aim = Aim { want, target: Spot { x: 0, y: 5 } }
-  (activity(Bird(:hawk, Spot { x: 0, y: 0 }), aim), activity(Bird(:hawk, aim.target), aim))
+  (
+    activity(Bird(:hawk, Spot { x: 0, y: 0 }), aim, aim.target),
+    activity(Bird(:hawk, aim.target), aim, aim.target),
+  )
 }
 
 expect words(:stoop) == ("dives at you!", "looks for you")

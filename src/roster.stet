@@ -18,8 +18,10 @@ pub fn draw(game: Game, watched: Size?, size: (Int, Int)) -> Frame {
 
     frame.append(" {plumage.title(bird.species)} ↑{bird.at.y}", on_ink(color))
     if watched == index { frame.put(0, row, "▸", on_ink(color)) }
-    frame.put(1, row + 1, plumage.activity(bird, next.birds[index].aim), on_ink(pale))
-    draw_suspicion(edit frame, row + 2, game.suspicions[index], game.wren.carrier() == index)
+    is_carrier = game.wren.carrier() == index
+    wren = if is_carrier { none } else { next.wren.at }
+    frame.put(1, row + 1, plumage.activity(bird, next.birds[index].aim, wren), on_ink(pale))
+    draw_suspicion(edit frame, row + 2, game.suspicions[index], is_carrier)
   }
 
   frame

@@ -236,8 +236,9 @@ fn check_activities(app: App, screen: Screen) {
   var later = copy app
   press(edit later, :char(' '))
   for index, bird in app.game.birds {
+    wren = if app.game.wren.place == :aboard(index) { none } else { later.game.wren.at }
     expect text(screen.roster(index, 1)).trim()
-      == plumage.activity(bird, later.game.birds[index].aim)
+      == plumage.activity(bird, later.game.birds[index].aim, wren)
   }
 }
 
