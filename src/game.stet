@@ -129,6 +129,7 @@ pub fn Game.play(edit self, action: Action) {
   spec reached = own_move(before, action) else before.at
   spec has_ride = any index in 0..(old @birds).size { offers_ride(old self, index, reached) }
 
+  claim never panics
   claim identical(@sky, old @sky) and @max_wingbeats == old @max_wingbeats
   claim @birds.size == (old @birds).size
   claim if not takes_turn { identical(self, old self) }
