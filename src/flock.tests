@@ -142,3 +142,9 @@ test "birds that are far away don't bend another's flight" {
   near = "..T\n.\n.\nE"
   expect path(near + "............p.g.cH", :eagle, 20) == path(near, :eagle, 20)
 }
+
+test "in a flock of any size, every bird flies" {
+  count = each(1..=19)
+  map = "g".repeat(count) + "\n.\n" + "p".repeat(count)
+  expect fly(Sky(map), from_map(map)).map(bird => bird.at.y) == List.filled(count, space.Height(1))
+}

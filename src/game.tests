@@ -1,3 +1,6 @@
+import sim
+import tasks
+
 fn after(map: Str, actions: [Action]) -> Game {
   var game = Game(map, 3)
   for action in actions { game.play(action) }
@@ -157,4 +160,15 @@ test "a taunt can draw a hawk into a crow's sight, and start a chase" {
 
   chase = after(map, [Action.taunt] + rests(4))
   expect chase.birds.map(bird => bird.aim.want) == [:escape, :mob]
+}
+
+fn is_refused(map: Str) -> Bool {
+  _ = tasks.isolated(() => Game(map, 3).birds.size) catch _ { return true }
+  false
+}
+
+test "a map is refused unless it fits, is known, has a wren and has nobody above its summit" {
+  sim.allow_panics(1)
+  expect not is_refused("w" + ".".repeat(18) + "\n.".repeat(27)) and not is_refused("TEw\n.")
+  expect is_refused(each("w" + ".".repeat(19), "w" + "\n.".repeat(28), "w?", "p", "w\nT", ".E\nTw"))
 }

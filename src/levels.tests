@@ -107,3 +107,5 @@ test "a crow and a pigeon in its loft can't pin a hawk, wherever the rising air 
     }
   }
 }
+
+expect all.map(level => Int(level.start().wren.wingbeats)) == [3, 4, 4, 3, 4]
