@@ -3,6 +3,10 @@
 ## Open questions
 - SPEC.md doesn't say whether time runs by itself. Here the sky moves one turn for each key, so that there's time to predict it.
 - SPEC.md doesn't say why the last flutter has to be saved, if she can rest on the eagle. Here the high air is too thin to rest in.
+- Is rule 4 meant strictly? A bird knows how high a thermal goes even if its top is out of sight, and steers round birds that it can't see. It also misses a thermal if a cloud hides the part that's level with it, though Tab lights up the rest. Going strictly by the lit cells would change the flights, and so perhaps the routes.
+- Should `r`, `n` and `p` be undoable, and should Esc ask first? Here each throws the flight away at once, and `r` lies between two keys of play.
+- Should "Stranded" be shown only when there's no way down? Here it means a high ledge and no wingbeats. In Hawk Gorge, taunts can sometimes still get her a ride down.
+- Should a crow give up on a hawk that it can't reach? In Hawk Gorge and The Crowning it can go on chasing one that's at home above its ceiling.
 
 ## Rules that must always hold
 1. Every flap costs me one whole wingbeat, and with none left I can't fly.
@@ -25,5 +29,8 @@
 - Pigeons fly no higher than 7, crows 11 and hawks 17. Birds never share a cell, so they steer round each other even unseen. Everything flies in front of the scenery.
 - A hawk never catches a pigeon. It flees once a crow is in the next cell, and hovers for 4 turns beside the nearest rising air that it saw. It never makes for the sky's first or last column.
 - A bird that's out of view is an arrow at the edge, unless a bird or the wren is in that cell.
+- A hawk "dives at you" while it's making for the cell that she'll be in, unless she's on it. Otherwise it "looks for you".
+- Offers that don't fit beside the advice are shown in place of the sky's tip.
+- A key that's pressed with Alt does nothing.
 - Undo takes back the whole turn, birds and wingbeats alike, as often as the player likes.
 - Every sky is open from the start. Nothing is saved, and watching a demonstration doesn't count as a win.

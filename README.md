@@ -34,20 +34,21 @@ These hold for every turn of any sky. `stet prove --list-claims` lists the claim
 
 **The birds** (src/game.stet, src/sight.stet, src/needs.stet, src/flock.stet)
 - If her move leaves her on a perch or a bird and she doesn't taunt, the birds fly just as they would with no wren. Her carrier never sees her.
-- A bird sees nothing beyond its range or behind a cloud. If the same things are in its sight, it chooses the same want and target, whatever else differs. That covers its choice, and not its way round other birds, which block a cell even when they're unseen.
+- A bird sees nothing beyond its range or behind a cloud, except that it knows the height of any rising air that it sees. If the same things are in its sight, it chooses the same want and target, whatever else differs. That covers its choice, and not its way round other birds, which block a cell even when they're unseen.
 - A crow chases the nearest hawk that it sees. A hungry pigeon with no hawk near heads for the nearest grain that it sees. An eagle that's free heads for rising air that it sees and that goes higher, or else for home. Only a hawk dives, and only at where it saw her.
+- The refuge that a hawk picks is at its ceiling, beside the nearest rising air that it sees, and never at the edge of the sky.
 - Birds never share a cell, outfly their speeds, climb past their ceilings or move away from their targets.
 
 **The forecast** (src/forecast.stet, src/picture.stet, src/app.stet)
 - It plays the same turns as resting does. Each mark gives a turn on which a bird of that species is in that cell, and none of the next 3 turns is left out, or of the next 9 for her carrier and the watched bird. Where two fall on one cell, the earlier is kept. Drawing the marks is only tested.
 
-The claims are about calls that return, so they don't rule out a panic.
+Playing a turn never panics. That isn't proved of reading a map, of the advice or of drawing.
 
 ## What's only tested
 - The numbers that the claims take from the code: each species' range, patience, ceiling and speeds, and the height of the thin air. The claims also share its measure of how near a target is (`gap`), and of when a bird is free (`Aim.is_done`).
 - Reading a map into perches, clouds, grain, thermals and birds.
-- The rest of each species' habits, such as when a hawk dives, hunts or flees, how long a bird stays, and that it gets where it's going.
-- That the screen shows the real marks, birds, counts, sight and perches. The marks, birds and counts are read back from the screen on every turn of each sky's route, with the view scrolled and not, and under generated play.
+- The rest of each species' habits, such as when a hawk dives, hunts or flees, how long a bird stays, and that it gets where it's going. A hawk's escape is tried from every cell where a crow could reach it, in each sky.
+- That the screen shows the real marks, birds, counts, sight, perches and rising air, and that the sky can be made out with few colors or none. The marks, birds and counts are read back from the screen on every turn of each sky's route, with the view scrolled and not, and under generated play.
 - That each sky can be won from its start, and that an eagle reaches its summit.
 - Which key is which direction, undo, the advice and the handling of the terminal.
 
