@@ -533,3 +533,24 @@ test "a hawk is said to dive at her just when it's making for her, whatever she 
     }
   }
 }
+
+const needs_a_bird = "No wingbeats, and no rest up here. You need a bird, or u to undo."
+
+test "on a high ledge in the gorge she's told that she needs a bird, and goes on to win" {
+  on_ledge = "nnn" + "asasqqwsssttsqedstessswtsstd"
+  screen = screen_after(on_ledge)
+  expect screen.contains("Turn 28") and screen.contains("◇◇◇")
+  expect screen.contains(needs_a_bird) and screen.contains("[t] lures a hawk")
+
+  on_crow = on_ledge + "sstssssttssssss"
+  later = screen_after(on_crow)
+  expect later.contains("Turn 43") and later.contains("«c»") and later.contains("◆◇◇")
+
+  last = screen_after(on_crow + "sswssastasesssssssssesssssq")
+  expect last.contains("Turn 70") and last.contains("The wren goes higher!")
+}
+
+test "on a high ledge in the rookery she's told that she needs a bird, and offered one" {
+  screen = screen_after("n" + "dsssssssesttsessedsstsdtttsssssssstzwte")
+  expect screen.contains("Turn 39") and screen.contains("{needs_a_bird}  [space] hawk")
+}
