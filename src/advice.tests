@@ -1,3 +1,6 @@
+import random
+import ./levels
+
 fn said(map: Str, letters: Str) -> Text {
   var game = Game(map, 3)
   for action in route.actions(letters) { game.play(action) }
@@ -47,4 +50,41 @@ test "a bird in any cell beside her is offered, with the key that reaches it" {
 
 test "a bird just below her perch is offered too" {
   expect said("w=\n.p", "d") == "Hidden on a perch.  [x] pigeon"
+}
+
+const needs_a_bird = "No wingbeats, and no rest up here. You need a bird, or u to undo."
+
+// Checks the advice against what the rules let her do, and returns whether she needs a bird.
+fn check_outlook(game: Game) -> Bool {
+  text = advise(game).text
+  expect text.contains("retry") == (game.ending == :caught)
+
+  is_stuck = game.ending is none
+    and game.wren.place is :perched
+    and game.refusal(:flap(:up)) == :no_wingbeats
+    and forecast.after(game, :rest).wren.wingbeats == 0
+  has_other_warning = text.contains("about to strike") or text.contains("shook you off")
+  expect (text == needs_a_bird) == (is_stuck and not has_other_warning)
+  is_stuck
+}
+
+test "she's told to retry only once she's caught, and that she needs a bird just when she does" {
+  var rng = random.new(1), turns_stuck = 0
+  moves = route.actions("qweadzxc sss t")
+  for level in levels.all {
+    // Random moves seldom leave the ground, so they begin at each turn of the route.
+    var on_route = level.start()
+    for step in route.actions(level.route) {
+      on_route.play(step)
+      for _ in 0..5 {
+        var game = copy on_route
+        for _ in 0..12 {
+          if check_outlook(game) { turns_stuck += 1 }
+          game.play(moves[rng.below(moves.size)])
+        }
+      }
+    }
+  }
+
+  expect turns_stuck > 100
 }
