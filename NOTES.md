@@ -5,7 +5,6 @@
 - SPEC.md doesn't say why the last flutter has to be saved, if she can rest on the eagle. Here the high air is too thin to rest in.
 - Is rule 4 meant strictly? A bird knows how high a thermal goes even if its top is out of sight, and steers round birds that it can't see. It also misses a thermal if a cloud hides the part that's level with it, though Tab lights up the rest. Going strictly by the lit cells would change the flights, and so perhaps the routes.
 - Should `r`, `n` and `p` be undoable, and should Esc ask first? Here each throws the flight away at once, and `r` lies between two keys of play.
-- Should "Stranded" be shown only when there's no way down? Here it means a high ledge and no wingbeats. In Hawk Gorge, taunts can sometimes still get her a ride down.
 - Should a crow give up on a hawk that it can't reach? In Hawk Gorge and The Crowning it can go on chasing one that's at home above its ceiling.
 
 ## Rules that must always hold
@@ -23,7 +22,8 @@
 - A fall is one cell a turn, straight down. It costs nothing, isn't rest, and does no harm.
 - A carrier's count grows by 1 a turn, or by 3 for a taunt, starting on the turn that she boards, and any other bird's drains by 1. It's full at 12 for a pigeon or an eagle, 10 for a hawk and 9 for a crow.
 - A bird that has noticed her is wary, and won't carry her until its count is back at 0. A carrier never sees her taunt.
-- A diving hawk catches her if it reaches her in the open air, or on a perch as she taunts. That's the only way to lose, though she can be stranded on a high ledge with no wingbeats.
+- A diving hawk catches her if it reaches her in the open air, or on a perch as she taunts. That's the only way to lose.
+- On a perch in the thin air with no wingbeats, she's told "No wingbeats, and no rest up here. You need a bird, or u to undo.", unless a hawk is about to strike or a bird has just shaken her off.
 - Eagles see 9 cells, hawks and pigeons 7, and crows 5. Only clouds block sight, and not from the very next cell. A pigeon in its loft can't be seen.
 - A column of rising air reaches the ground, in front of the scenery. A bird sees it level with itself, or at its top from above, and can then tell how high it goes.
 - Pigeons fly no higher than 7, crows 11 and hawks 17. Birds never share a cell, so they steer round each other even unseen. Everything flies in front of the scenery.

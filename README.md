@@ -18,6 +18,8 @@ Whoever flies highest will rule the birds, and the wren has only a few wingbeats
 
 Pigeons head for grain, crows chase hawks, hawks dive at you and flee high from crows, and eagles seek rising air. The numbers in the sky show where each bird will be in that many turns, if you keep still. Flap onto a bird, or be where it arrives, and you ride it until its suspicion count fills. Rest brings wingbeats back, but only below height 10.
 
+The game doesn't tell you when a flight can no longer be won. On a high ledge with no wingbeats, it says only that you need a bird, and one may or may not come.
+
 ## What's proved
 These hold for every turn of any sky. `stet prove --list-claims` lists the claims.
 

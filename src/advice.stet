@@ -60,8 +60,9 @@ fn warning(game: Game) -> Text? {
     if suspicion.count == suspicion.limit { return "The {name(game, index)} shook you off!" }
   }
 
+  // A bird may yet come for her, so this doesn't say that the flight is lost.
   if game.wren.place is :perched and game.wren.wingbeats == 0 and not game.wren.can_recover() {
-    return "Stranded in thin air. Press u to undo, or r to retry."
+    return "No wingbeats, and no rest up here. You need a bird, or u to undo."
   }
 
   none

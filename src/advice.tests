@@ -1,6 +1,8 @@
 import random
 import ./levels
 
+const needs_a_bird = "No wingbeats, and no rest up here. You need a bird, or u to undo."
+
 fn said(map: Str, letters: Str) -> Text {
   var game = Game(map, 3)
   for action in route.actions(letters) { game.play(action) }
@@ -18,7 +20,7 @@ expect said("w.....H", "ww").starts_with("A hawk is about to strike!")
 expect said("..T\n.\n.\n.\n.\nwE", "d sssss").contains("Flutter now!")
 
 expect said("p.w.g", "s") == "Hidden on a perch.  [space] pigeon"
-expect said("=\n.\n.\nw" + "\n.".repeat(7), "www").starts_with("Stranded")
+expect said("=\n.\n.\nw" + "\n.".repeat(7), "www") == needs_a_bird
 
 test "it doesn't suggest a taunt that would get her caught" {
   expect not said("w.H", "").contains("[t]")
@@ -30,7 +32,7 @@ test "the warning counts down the last 3 turns, and the news of her fall lasts f
   expect said("wp", "d" + "s".repeat(12)) == "Hidden on a perch."
 }
 
-test "she isn't stranded on a perch where she can rest" {
+test "she needs no bird on a perch where she can rest" {
   expect said("=\n.\n.\nw", "www") == "Hidden on a perch."
 }
 
@@ -51,8 +53,6 @@ test "a bird in any cell beside her is offered, with the key that reaches it" {
 test "a bird just below her perch is offered too" {
   expect said("w=\n.p", "d") == "Hidden on a perch.  [x] pigeon"
 }
-
-const needs_a_bird = "No wingbeats, and no rest up here. You need a bird, or u to undo."
 
 // Checks the advice against what the rules let her do, and returns whether she needs a bird.
 fn check_outlook(game: Game) -> Bool {
@@ -76,7 +76,7 @@ test "she's told to retry only once she's caught, and that she needs a bird just
     var on_route = level.start()
     for step in route.actions(level.route) {
       on_route.play(step)
-      for _ in 0..5 {
+      for _ in 0..12 {
         var game = copy on_route
         for _ in 0..12 {
           if check_outlook(game) { turns_stuck += 1 }

@@ -6,6 +6,8 @@ import ./screen { Screen, on_terminal, text }
 import ./sight { can_see, look }
 import ./space { Column, Height, Spot }
 
+const needs_a_bird = "No wingbeats, and no rest up here. You need a bird, or u to undo."
+
 // A Session runs the view with no terminal.
 
 // Returns the text on the screen after the guide is closed and these keys are typed.
@@ -474,9 +476,9 @@ test "birds, marks, perches, clouds, rising air and sight can be made out on any
   }
 }
 
-test "the offer of a taunt isn't cut off when she's stranded with an eagle on its way" {
+test "the offer of a taunt isn't cut off when she's on a high ledge with an eagle on its way" {
   screen = screen_after("p" + "sssssssssqqwessssssqqqssssqassasaqzswsssssssssssqqqa")
-  expect screen.contains("Stranded") and screen.contains("[space] eagle")
+  expect screen.contains(needs_a_bird) and screen.contains("[space] eagle")
   expect screen.contains("[t] lures a hawk")
 }
 
@@ -533,8 +535,6 @@ test "a hawk is said to dive at her just when it's making for her, whatever she 
     }
   }
 }
-
-const needs_a_bird = "No wingbeats, and no rest up here. You need a bird, or u to undo."
 
 test "on a high ledge in the gorge she's told that she needs a bird, and goes on to win" {
   on_ledge = "nnn" + "asasqqwsssttsqedstessswtsstd"
