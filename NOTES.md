@@ -1,12 +1,5 @@
 # Notes
 
-## Open questions
-- SPEC.md doesn't say whether time runs by itself. Here the sky moves one turn for each key, so that there's time to predict it.
-- SPEC.md doesn't say why the last flutter has to be saved, if she can rest on the eagle. Here the high air is too thin to rest in.
-- Is rule 4 meant strictly? A bird knows how high a thermal goes even if its top is out of sight, and steers round birds that it can't see. It also misses a thermal if a cloud hides the part that's level with it, though Tab lights up the rest. Going strictly by the lit cells would change the flights, and so perhaps the routes.
-- Should `r`, `n` and `p` be undoable, and should Esc ask first? Here each throws the flight away at once, and `r` lies between two keys of play.
-- Should a crow give up on a hawk that it can't reach? In Hawk Gorge and The Crowning it can go on chasing one that's at home above its ceiling.
-
 ## Rules that must always hold
 1. Every flap costs me one whole wingbeat, and with none left I can't fly.
 2. My wingbeats come back only when I rest.
@@ -15,8 +8,13 @@
 5. The flights that I'm shown are the flights that happen, if I keep still.
 6. I'm crowned only for flying higher than every bird, on my own wings.
 7. Every sky can be won.
+8. `r`, `n`, `p` and `v` never lose a flight. Until I quit, I can get back to it.
+9. A flight that comes back is exactly as I left it: the turn, my wingbeats, every bird and every count.
+10. The same moves from the start of a sky always give the same flight.
 
 ## Other rules
+- The sky moves one turn for each move of the player's, and never by itself.
+- There's no rest from height 10 up.
 - A flap is taken before the birds move, so she can always reach a bird in the next cell. A bird that ends its turn in her cell picks her up, even from a perch.
 - Whether she's hidden goes by where her move ends, so no bird sees a flap or a fall that ends on a perch or a bird.
 - A fall is one cell a turn, straight down. It costs nothing, isn't rest, and does no harm.
@@ -25,12 +23,19 @@
 - A diving hawk catches her if it reaches her in the open air, or on a perch as she taunts. That's the only way to lose.
 - On a perch in the thin air with no wingbeats, she's told "No wingbeats, and no rest up here. You need a bird, or u to undo.", unless a hawk is about to strike or a bird has just shaken her off.
 - Eagles see 9 cells, hawks and pigeons 7, and crows 5. Only clouds block sight, and not from the very next cell. A pigeon in its loft can't be seen.
-- A column of rising air reaches the ground, in front of the scenery. A bird sees it level with itself, or at its top from above, and can then tell how high it goes.
-- Pigeons fly no higher than 7, crows 11 and hawks 17. Birds never share a cell, so they steer round each other even unseen. Everything flies in front of the scenery.
+- A column of rising air reaches the ground, in front of the scenery. A bird looks for it at its own level, or at its top from above, so a cloud there hides the whole column. A bird that sees it knows how high it goes, even if the top is out of sight.
+- An eagle takes the nearest rising air that it sees and that goes higher than it is. Of two that are equally near it takes the one with the lower top, and if their tops are level, the one on the left. It chooses again on every turn, unless it's on its way home or resting there.
+- A crow chases a hawk for as long as it sees one, even out of its reach.
+- Pigeons fly no higher than 7, crows 11 and hawks 17. Birds never share a cell, so a bird steers round others even if it can't see them. Everything flies in front of the scenery.
 - A hawk never catches a pigeon. It flees once a crow is in the next cell, and hovers for 4 turns beside the nearest rising air that it saw. It never makes for the sky's first or last column.
 - A bird that's out of view is an arrow at the edge, unless a bird or the wren is in that cell.
 - A hawk "dives at you" while it's making for the cell that she'll be in, unless she's on it. Otherwise it "looks for you".
 - Offers that don't fit beside the advice are shown in place of the sky's tip.
-- A key that's pressed with Alt does nothing.
-- Undo takes back the whole turn, birds and wingbeats alike, as often as the player likes.
+- A key that's pressed with Alt does nothing, except to dismiss the question about quitting.
+- Undo takes back the whole turn, birds and wingbeats alike, as often as the player likes. It never changes the sky that she's in, and never takes back a crown.
+- A retry is one step of undo. Once every turn since `r` is undone, one more `u` brings back the flight that was given up, even if it had ended, and undo goes on through that flight and earlier retries. `r` on turn 0 does nothing.
+- Each sky keeps its own flight, with its undo, and `n` and `p` go to that sky as it was left, but with no bird watched. `v` changes none of this.
+- Once the player has played any turn, in any sky, Esc asks "Quit, and lose your flights and crowns? [y] quits". A turn that was undone counts, and a refused move or a demonstration doesn't. `y` quits, and any other key only dismisses the question.
+- Before the first turn Esc quits at once, and Ctrl-C always does. In the guide or a demonstration, Esc only closes that.
+- The question shows in a window of any size. In one that's too small for the sky it's wrapped, and it's cut short only if there are fewer cells than it has characters.
 - Every sky is open from the start. Nothing is saved, and watching a demonstration doesn't count as a win.
