@@ -37,7 +37,7 @@ These hold for every turn of any sky. `stet prove --list-claims` lists the claim
 **The birds** (src/game.stet, src/sight.stet, src/needs.stet, src/flock.stet)
 - If her move leaves her on a perch or a bird and she doesn't taunt, the birds fly just as they would with no wren. Her carrier never sees her.
 - A bird sees nothing beyond its range or behind a cloud, except that it knows the height of any rising air that it sees. If the same things are in its sight, it chooses the same want and target, whatever else differs. That covers its choice, and not its way round other birds, which block a cell even when they're unseen.
-- A crow chases the nearest hawk that it sees. A hungry pigeon with no hawk near heads for the nearest grain that it sees. An eagle that's free heads for rising air that it sees and that goes higher, or else for home. Only a hawk dives, and only at where it saw her.
+- A crow chases the nearest hawk that it sees. A hungry pigeon with no hawk near heads for the nearest grain that it sees. An eagle that's free heads for the nearest rising air that it sees and that goes higher, or else for home. Which it takes in a tie is only tested. Only a hawk dives, and only at where it saw her.
 - The refuge that a hawk picks is at its ceiling, beside the nearest rising air that it sees, and never at the edge of the sky.
 - Birds never share a cell, outfly their speeds, climb past their ceilings or move away from their targets.
 

@@ -49,6 +49,23 @@ test "at the top of one thermal, an eagle moves on to a taller one" {
   expect path("...T\n.T\nE", :eagle, 5) == [(1, 0), (1, 1), (2, 1), (3, 1), (3, 2)]
 }
 
+test "an eagle takes the rising air beside it, and not one that's further off" {
+  expect path(".T....T\n.\n.....E", :eagle, 3) == [(6, 0), (6, 1), (6, 2)]
+}
+
+test "an eagle climbs the nearer thermal, or in a tie the lower, or else the one on the left" {
+  (left, right) = (each(1..=9), each(1..=9))
+  (left_top, right_top) = each((1, 1), (1, 2), (2, 1))
+  rows = [2, 1].map(y => {
+    (if left_top == y { "T" } else { "." }).pad_start(10 - left, '.')
+      + (if right_top == y { "T" } else { "." }).pad_start(left + right, '.')
+  })
+
+  goes_left = if left == right { left_top <= right_top } else { left < right }
+  climb = path(rows.join("\n") + "\n.........E", :eagle, 10).first_where(((_, y)) => y == 1)
+  expect climb == (if goes_left { 9 - left } else { 9 + right }, 1)
+}
+
 test "an eagle doesn't find rising air behind a cloud" {
   expect columns("...T\nE.~", :eagle, 9).all(x => x == 0)
 }

@@ -33,6 +33,12 @@ spec fn is_useful_lift(bird: Bird, sighting: Sighting) -> Bool {
   sighting.thing is :rising_air(top) and top > bird.at.y
 }
 
+spec fn is_nearest_lift(bird: Bird, seen: [Sighting], lift: Sighting) -> Bool {
+  is_useful_lift(bird, lift) and every other in seen {
+    if is_useful_lift(bird, other) { bird.at.distance(lift.at) <= bird.at.distance(other.at) }
+  }
+}
+
 pub fn choose(bird: Bird, seen: [Sighting]) -> Aim {
   claim if is_natural(bird.aim.want, bird.species) { is_natural(result.want, bird.species) }
 
@@ -56,11 +62,13 @@ pub fn choose(bird: Bird, seen: [Sighting]) -> Aim {
     }
   }
 
-  // An eagle that's free seeks rising air in sight that goes higher, and otherwise heads home.
+  // An eagle that's free seeks the nearest rising air in sight that goes higher, and otherwise
+  // heads home.
   claim if bird.species is :eagle and bird.aim.is_done() {
     if any lift in seen { is_useful_lift(bird, lift) } {
-      result.want is :glide | :climb
-        and any lift in seen { is_useful_lift(bird, lift) and lift.at.x == result.target.x }
+      result.want is :glide | :climb and any lift in seen {
+        is_nearest_lift(bird, seen, lift) and lift.at.x == result.target.x
+      }
     } else {
       result.want is :descend and result.target == bird.home
     }
@@ -158,8 +166,9 @@ fn beside(x: Column, from: Column) -> Int {
   if x <= 1 or (from > x and x < space.columns - 2) { x + 1 } else { x - 1 }
 }
 
-// An eagle takes the nearest rising air that goes higher than it is. When it sees none, it goes
-// home to rest.
+// An eagle takes the nearest rising air that goes higher than it is. A tie goes to the first that's
+// listed, which is the lower, and then the one on the left. When it sees none, it goes home to
+// rest.
 fn eagle(bird: Bird, seen: [Sighting]) -> Aim {
   if not bird.aim.is_done() { return bird.aim }
   lifts = seen.filter(sighting => sighting.thing is :rising_air(top) and top > bird.at.y)
