@@ -1,3 +1,6 @@
+import codec
+import random
+import sha256
 import ./bird { Bird, Species }
 import ./flock
 import ./game { Action }
@@ -109,3 +112,27 @@ test "a crow and a pigeon in its loft can't pin a hawk, wherever the rising air 
 }
 
 expect all.map(level => Int(level.start().wren.wingbeats)) == [3, 4, 4, 3, 4]
+
+// Sums up every turn of a sky's route, and of some random moves from each of those turns.
+fn fingerprint(level: Level) -> Text {
+  var hash = sha256.Sha256.new(), rng = random.new(1), on_route = level.start()
+  moves = route.actions("qweadzxc sss t")
+  for step in route.actions(level.route) {
+    var game = copy on_route
+    for _ in 0..30 {
+      counts = game.suspicions.map(suspicion => (suspicion.count, suspicion.is_wary))
+      hash.add("{game.wren} {game.birds} {counts} {game.ending == :caught}\n")
+      game.play(moves[rng.below(moves.size)])
+    }
+
+    on_route.play(step)
+  }
+
+  codec.hex(hash.digest()[..4])
+}
+
+// These change only if a map, a route or a rule of flight does.
+test "the same moves give the same flights as they always have" {
+  expect all.map(level => fingerprint(level))
+    == ["8d676c4a", "bf6e012b", "d57309e1", "2a43d39c", "8365d5df"]
+}
