@@ -11,7 +11,8 @@ Whoever flies highest will rule the birds, and the wren has only a few wingbeats
 | Space or `s` | Rest, or fall if you're in the open air |
 | `t` | Taunt, so that hawks can see you for a turn |
 | Tab | Watch a bird: what it sees, and its next nine turns |
-| `u`, `r` | Undo a turn, or retry the sky |
+| `u` | Undo a turn. On turn 0, undo the last retry, which brings back the flight that you gave up |
+| `r` | Retry the sky |
 | `n`, `p` | Go to the next or the previous sky |
 | `v` | Watch one way to win this sky |
 | `?`, Esc | Read the guide, or quit |

@@ -2,6 +2,7 @@
 import ./forecast
 import ./game { Action, Game, Refusal }
 import ./levels { Level }
+import ./logbook { Logbook }
 import ./route
 
 pub type LevelIndex = Int where 0 <= it < levels.all.size
@@ -12,10 +13,10 @@ pub type App {
   pub readonly won: Set<LevelIndex> = Set(),
   pub readonly level_index: LevelIndex = 0,
   pub readonly game: Game,
-  // The actions that led to `game`.
-  pub readonly history: List<Action> = [],
-  // While the sky's route plays by itself, this is the flight that the player left to watch it.
-  paused_flight: List<Action>? = none,
+  // The player's own flights, which a demonstration leaves alone.
+  pub readonly logbook: Logbook = Logbook(),
+  // While the sky's route plays by itself, this is how far it has got.
+  demonstration_turn: Size? = none,
   // The bird whose sight and whole forecast are shown.
   pub readonly watched: Size? = none,
   // Why the last key did nothing.
@@ -28,26 +29,30 @@ pub fn App.new() -> App { App { game: levels.all[0].start() } }
 
 pub fn App.level(self) -> Level { levels.all[@level_index] }
 
-// Nothing in a game is random, so its actions are enough to bring it back.
-fn App.replay(edit self, take actions: List<Action>) {
+pub fn App.turn(self) -> Size { @demonstration_turn else @logbook.flight.size }
+
+// Shows the flight that the logbook has under way.
+fn App.resume(edit self) {
   @game = @level().start()
-  for action in actions { @game.play(action) }
-  @history = actions
+  for action in @logbook.flight { @game.play(action) }
+  @demonstration_turn = none
   @refusal = none
 }
 
-pub fn App.restart(edit self) { @replay([]) }
+pub fn App.retry(edit self) {
+  if @logbook.retry() { @resume() }
+}
 
 pub fn App.undo(edit self) {
-  var earlier = copy @history
-  if earlier.pop() is not none { @replay(earlier) }
+  if @logbook.undo() { @resume() }
 }
 
 // After the last sky comes the first.
 pub fn App.change_sky(edit self, step: Int) {
   @level_index = (@level_index + step).floor_mod(levels.all.size)
   @watched = none
-  @restart()
+  @logbook = Logbook()
+  @resume()
 }
 
 pub fn App.play(edit self, action: Action) {
@@ -55,9 +60,9 @@ pub fn App.play(edit self, action: Action) {
   claim identical(@game, forecast.after(old @game, action))
 
   @refusal = @game.refusal(action)
-  if @refusal is none { @history.push(action) }
+  if @refusal is none { @logbook.record(action) }
   @game.play(action)
-  if @game.ending == :crowned and not @is_demonstrating() { @won.add(@level_index) }
+  if @game.ending == :crowned { @won.add(@level_index) }
 }
 
 // After the last bird, none is watched.
@@ -66,20 +71,20 @@ pub fn App.watch_next(edit self) {
   @watched = if next < @game.birds.size { next } else { none }
 }
 
-pub fn App.is_demonstrating(self) -> Bool { @paused_flight is not none }
+pub fn App.is_demonstrating(self) -> Bool { @demonstration_turn is not none }
 
 pub fn App.start_demonstration(edit self) {
-  @paused_flight = @history
-  @restart()
+  @game = @level().start()
+  @demonstration_turn = 0
+  @refusal = none
 }
 
-pub fn App.stop_demonstration(edit self) {
-  if @paused_flight.take() is some(actions) { @replay(actions) }
-}
+pub fn App.stop_demonstration(edit self) { @resume() }
 
 pub fn App.tick(edit self) {
   @beat += 1
-  if @is_demonstrating() and route.actions(@level().route).get(@history.size) is some(action) {
-    @play(action)
+  if @demonstration_turn is some(turn) and route.actions(@level().route).get(turn) is some(action) {
+    @game.play(action)
+    @demonstration_turn = turn + 1
   }
 }

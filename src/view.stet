@@ -66,7 +66,7 @@ fn press(edit app: App, key: Key) {
     :tab => app.watch_next()
     :char('u') | :backspace => app.undo()
     :char('v') => app.start_demonstration()
-    :char('r') => app.restart()
+    :char('r') => app.retry()
     :char('n') => app.change_sky(1)
     :char('p') => app.change_sky(-1)
     else => if action_for(key) is some(action) { app.play(action) }
@@ -122,7 +122,7 @@ fn draw_header(edit page: Frame, app: App) {
   page.put(1, 0, "Wingbeats {wingbeats}", Style { color: gold, background: ink, bold: true })
   page.put(20, 0, "{app.level_index + 1}. {app.level().name}", on_ink(pale))
   page.put(44, 0, "♛ at {app.game.sky.summit + 1}", on_ink(gold))
-  page.put(picture.width + 1, 0, "Turn {app.history.size}", on_ink(muted))
+  page.put(picture.width + 1, 0, "Turn {app.turn()}", on_ink(muted))
 }
 
 fn draw_crowning(edit page: Frame, app: App) {
@@ -137,7 +137,7 @@ fn draw_crowning(edit page: Frame, app: App) {
     "",
     "THE WREN GOES HIGHER",
     verdict,
-    "Height {app.game.wren.at.y}, in {app.history.size} turns",
+    "Height {app.game.wren.at.y}, in {app.turn()} turns",
     "",
     crowns.join("  "),
     "",

@@ -91,7 +91,7 @@ test "v plays a winning route, and any key brings back the player's own flight" 
 
   press(edit app, :char('w'))
   app.tick()
-  expect app.game.wren == before and app.history == [:flap(:up)]
+  expect app.game.wren == before and app.logbook.flight == [:flap(:up)]
 }
 
 test "the key that closes the guide takes no turn" {
@@ -330,7 +330,8 @@ test "each key flaps in its direction from the middle of its block" {
 }
 
 test "0 taunts as t does, and Backspace undoes as u does" {
-  expect app_after("0").history == [Action.taunt] and app_after("t").history == [Action.taunt]
+  expect app_after("0").logbook.flight == [Action.taunt]
+    and app_after("t").logbook.flight == [Action.taunt]
   expect screen_after("dw\x7f") == screen_after("d")
 }
 
@@ -553,4 +554,45 @@ test "on a high ledge in the gorge she's told that she needs a bird, and goes on
 test "on a high ledge in the rookery she's told that she needs a bird, and offered one" {
   screen = screen_after("n" + "dsssssssesttsessedsstsdtttsssssssstzwte")
   expect screen.contains("Turn 39") and screen.contains("{needs_a_bird}  [space] hawk")
+}
+
+test "u takes back a retry, and r on turn 0 does nothing" {
+  expect screen_after("dsssss" + "rr").contains("Turn 0")
+  back = screen_after("dsssss" + "rru")
+  expect back.contains("Turn 6") and back.contains("◆◆◆") and back.contains("[space] pigeon")
+  expect back == screen_after("dsssss")
+  expect screen_after("dsssss" + "rruu").contains("Turn 5")
+
+  // The flap into the ground is refused, and the screen goes on saying so.
+  expect screen_after("xr") == screen_after("x")
+}
+
+test "undo goes on through earlier retries" {
+  var app = app_after("dsssss" + "r" + "ss" + "r" + "s")
+  expect app.turn() == 1
+  for turn in [0, 2, 1, 0, 6] {
+    type_keys(edit app, "u")
+    expect screen_of(app).header.ends_with("Turn {turn}")
+  }
+}
+
+test "a flight that had ended comes back from a retry as it was" {
+  (keys, ending) = each(
+    (levels.all[0].route.replace(" ", ""), "The wren goes higher!"),
+    ("nn" + "aaassssssssss asqwssaassaa ttt".replace(" ", ""), "The hawk has you."),
+  )
+
+  back = screen_after(keys + "rsuu")
+  expect back.contains(ending) and back == screen_after(keys)
+}
+
+test "a demonstration leaves a retry to be undone" {
+  var app = app_after("dsssss" + "rv")
+  for _ in 0..4 { app.tick() }
+  expect screen_of(app).header.ends_with("Turn 4")
+
+  type_keys(edit app, each("u", "r", "n", "s"))
+  expect screen_of(app).header.ends_with("Turn 0")
+  type_keys(edit app, "u")
+  expect screen_of(app).header.ends_with("Turn 6")
 }

@@ -1,0 +1,28 @@
+// What the player has flown in one sky. Nothing in a game is random, so a flight's actions are
+// enough to bring it back.
+import ./game { Action }
+
+pub type Logbook {
+  // The flight that's under way.
+  pub readonly flight: List<Action> = [],
+  // The flights that were given up for a retry, oldest first.
+  pub readonly given_up: List<List<Action>> = [],
+}
+
+pub fn Logbook.new() -> Logbook { Logbook {} }
+
+pub fn Logbook.record(edit self, action: Action) { @flight.push(action) }
+
+// Returns false on turn 0, where there's nothing to give up.
+pub fn Logbook.retry(edit self) -> Bool {
+  if @flight.is_empty() { return false }
+  @given_up.push(replace(edit @flight, []))
+  true
+}
+
+// Takes back the last turn, or on turn 0 the last retry. Returns false if there's neither.
+pub fn Logbook.undo(edit self) -> Bool {
+  if @flight.pop() is not none { return true }
+  @flight = @given_up.pop() else return false
+  true
+}
