@@ -13,7 +13,7 @@ Whoever flies highest will rule the birds, and the wren has only a few wingbeats
 | Tab | Watch a bird: what it sees, and its next nine turns |
 | `u` | Undo a turn. On turn 0, undo the last retry, which brings back the flight that you gave up |
 | `r` | Retry the sky |
-| `n`, `p` | Go to the next or the previous sky |
+| `n`, `p` | Go to the next or the previous sky, as you left it. Each sky keeps its own flight and its own undo |
 | `v` | Watch one way to win this sky |
 | `?`, Esc | Read the guide, or quit |
 

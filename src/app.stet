@@ -13,8 +13,8 @@ pub type App {
   pub readonly won: Set<LevelIndex> = Set(),
   pub readonly level_index: LevelIndex = 0,
   pub readonly game: Game,
-  // The player's own flights, which a demonstration leaves alone.
-  pub readonly logbook: Logbook = Logbook(),
+  // The player's own flights in each sky, which a demonstration leaves alone.
+  logbooks: List<Logbook> = List.filled(levels.all.size, Logbook()),
   // While the sky's route plays by itself, this is how far it has got.
   demonstration_turn: Size? = none,
   // The bird whose sight and whole forecast are shown.
@@ -24,34 +24,42 @@ pub type App {
   // Counts the frames of the animation, which doesn't affect the game.
   pub readonly beat: Size = 0,
 }
+  claim @logbooks.size == levels.all.size
 
 pub fn App.new() -> App { App { game: levels.all[0].start() } }
 
 pub fn App.level(self) -> Level { levels.all[@level_index] }
 
-pub fn App.turn(self) -> Size { @demonstration_turn else @logbook.flight.size }
+// The actions of the flight that the player has under way in this sky.
+pub fn App.flight(self) -> [Action] { @logbooks[@level_index].flight }
 
-// Shows the flight that the logbook has under way.
+pub fn App.turn(self) -> Size { @demonstration_turn else @flight().size }
+
+fn replay(start: Game, actions: [Action]) -> Game {
+  var now = copy start
+  for action in actions { now.play(action) }
+  now
+}
+
+// Shows the player's flight as it was left.
 fn App.resume(edit self) {
-  @game = @level().start()
-  for action in @logbook.flight { @game.play(action) }
+  @game = replay(@level().start(), @flight())
   @demonstration_turn = none
   @refusal = none
 }
 
 pub fn App.retry(edit self) {
-  if @logbook.retry() { @resume() }
+  if @logbooks[@level_index].retry() { @resume() }
 }
 
 pub fn App.undo(edit self) {
-  if @logbook.undo() { @resume() }
+  if @logbooks[@level_index].undo() { @resume() }
 }
 
 // After the last sky comes the first.
 pub fn App.change_sky(edit self, step: Int) {
   @level_index = (@level_index + step).floor_mod(levels.all.size)
   @watched = none
-  @logbook = Logbook()
   @resume()
 }
 
@@ -60,7 +68,7 @@ pub fn App.play(edit self, action: Action) {
   claim identical(@game, forecast.after(old @game, action))
 
   @refusal = @game.refusal(action)
-  if @refusal is none { @logbook.record(action) }
+  if @refusal is none { @logbooks[@level_index].record(action) }
   @game.play(action)
   if @game.ending == :crowned { @won.add(@level_index) }
 }

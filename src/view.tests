@@ -91,7 +91,7 @@ test "v plays a winning route, and any key brings back the player's own flight" 
 
   press(edit app, :char('w'))
   app.tick()
-  expect app.game.wren == before and app.logbook.flight == [:flap(:up)]
+  expect app.game.wren == before and app.flight() == [:flap(:up)]
 }
 
 test "the key that closes the guide takes no turn" {
@@ -330,8 +330,7 @@ test "each key flaps in its direction from the middle of its block" {
 }
 
 test "0 taunts as t does, and Backspace undoes as u does" {
-  expect app_after("0").logbook.flight == [Action.taunt]
-    and app_after("t").logbook.flight == [Action.taunt]
+  expect app_after("0").flight() == [Action.taunt] and app_after("t").flight() == [Action.taunt]
   expect screen_after("dw\x7f") == screen_after("d")
 }
 
@@ -595,4 +594,99 @@ test "a demonstration leaves a retry to be undone" {
   expect screen_of(app).header.ends_with("Turn 0")
   type_keys(edit app, "u")
   expect screen_of(app).header.ends_with("Turn 6")
+}
+
+test "each sky keeps its flight, and undo stays in the sky" {
+  var app = app_after("dsssss" + "n" + "dd")
+  for (keys, sky, turn, wingbeats) in [
+    ("p", "The Barnyard", 6, "◆◆◆"),
+    ("n", "The Rookery", 2, "◆◆◇◇"),
+    ("uuu", "The Rookery", 0, "◆◆◆◆"),
+    ("p", "The Barnyard", 6, "◆◆◆"),
+  ] {
+    type_keys(edit app, keys)
+    header = screen_of(app).header
+    expect header.contains(sky) and header.ends_with("Turn {turn}")
+    expect header.contains(" {wingbeats} ")
+  }
+}
+
+// The whole game after each step that undo can take back, and the turn that it was on.
+data Snapshot { game: Game, turn: Int }
+
+type Errand = move(Action) | follow_route | undo | retry | next | previous | demonstrate(u8)
+
+fn key_for(action: Action) -> Char {
+  "qweadzxcst".char_list().first_where(letter => route.action_for(letter) == action)
+    else panic("an action has no letter")
+}
+
+// Presses an action's key, and plays it on the model too.
+fn move_both(edit app: App, edit snapshots: List<Snapshot>, action: Action) {
+  press(edit app, :char(key_for(action)))
+  var next = copy snapshots[snapshots.size - 1]
+  if next.game.refusal(action) is not none { return }
+  next.game.play(action)
+  next.turn += 1
+  snapshots.push(next)
+}
+
+fn check_shows(app: App, sky: Int, expected: Snapshot) {
+  expect app.level_index == sky and app.turn() == expected.turn
+  expect app.game.wren == expected.game.wren and app.game.birds == expected.game.birds
+  expect app.game.suspicions == expected.game.suspicions and app.game.ending == expected.game.ending
+}
+
+test "whatever keys are pressed, every flight can be got back, just as it was" (
+  errands: List<Errand>,
+) {
+  var app = app_after(""), sky = 0, won = Set<Int>()
+  var skies = levels.all.map(level => List.filled(1, Snapshot { game: level.start(), turn: 0 }))
+  for errand in errands.first_items(40) {
+    match errand {
+      :move(action) => move_both(edit app, edit skies[sky], action)
+      // From turn 0 the route wins, and from any other it's a long flight of some kind.
+      :follow_route => for action in route.actions(levels.all[sky].route) {
+        move_both(edit app, edit skies[sky], action)
+      }
+      :undo => {
+        type_keys(edit app, "u")
+        if skies[sky].size > 1 { _ = skies[sky].pop() }
+      }
+      :retry => {
+        type_keys(edit app, "r")
+        if skies[sky].last()?.turn != 0 { skies[sky].push(skies[sky][0]) }
+      }
+      :next => {
+        type_keys(edit app, "n")
+        sky = (sky + 1) % 5
+      }
+      :previous => {
+        type_keys(edit app, "p")
+        sky = (sky + 4) % 5
+      }
+      :demonstrate(beats) => {
+        type_keys(edit app, "v")
+        for _ in 0..beats { app.tick() }
+        type_keys(edit app, "r")
+      }
+    }
+
+    app.tick()
+    now = skies[sky][skies[sky].size - 1]
+    if now.game.ending == :crowned { won.add(sky) }
+    check_shows(app, sky, now)
+    expect app.won.size == won.size and app.won.all(index => won.has(index))
+  }
+
+  for _ in levels.all {
+    for snapshot in skies[sky].reversed() {
+      check_shows(app, sky, snapshot)
+      type_keys(edit app, "u")
+    }
+
+    check_shows(app, sky, skies[sky][0])
+    type_keys(edit app, "n")
+    sky = (sky + 1) % 5
+  }
 }
