@@ -15,7 +15,8 @@ Whoever flies highest will rule the birds, and the wren has only a few wingbeats
 | `r` | Retry the sky |
 | `n`, `p` | Go to the next or the previous sky, as you left it. Each sky keeps its own flight and its own undo |
 | `v` | Watch one way to win this sky |
-| `?`, Esc | Read the guide, or quit |
+| `?` | Read the guide |
+| Esc | Quit. Nothing is saved, so once you've played a turn it asks first, and `y` quits. Ctrl-C never asks |
 
 Pigeons head for grain, crows chase hawks, hawks dive at you and flee high from crows, and eagles seek rising air. The numbers in the sky show where each bird will be in that many turns, if you keep still. Flap onto a bird, or be where it arrives, and you ride it until its suspicion count fills. Rest brings wingbeats back, but only below height 10.
 

@@ -9,6 +9,9 @@ pub type LevelIndex = Int where 0 <= it < levels.all.size
 
 pub type App {
   pub is_reading_guide: Bool = true,
+  pub is_asking_to_quit: Bool = false,
+  // Whether the player has played any turn, even one that was then undone.
+  pub readonly has_played: Bool = false,
   // The skies that the player has won since the program started.
   pub readonly won: Set<LevelIndex> = Set(),
   pub readonly level_index: LevelIndex = 0,
@@ -68,7 +71,11 @@ pub fn App.play(edit self, action: Action) {
   claim identical(@game, forecast.after(old @game, action))
 
   @refusal = @game.refusal(action)
-  if @refusal is none { @logbooks[@level_index].record(action) }
+  if @refusal is none {
+    @logbooks[@level_index].record(action)
+    @has_played = true
+  }
+
   @game.play(action)
   if @game.ending == :crowned { @won.add(@level_index) }
 }

@@ -10,13 +10,22 @@ with Env = FakeEnv.new(),
   Stdout, Console = FakeStdout.new(),
   Terminal = FakeTerminal.new()
 
-test "Esc quits, and the terminal is put back" {
+test "before any turn Esc quits, and the terminal is put back" {
   // If the Esc were lost, the program would rightly keep running.
   run_as_written()
   Stdin.after(1s, "w")
   Stdin.after(2s, "\x1b")
   expect main() == 0 and Terminal.mode is :normal
   expect Stdout.out.contains("Wingbeats")
+}
+
+test "after a turn Esc asks, and only y or Ctrl-C then quits" {
+  run_as_written()
+  started = Clock.now()
+  (last, exit_code) = each(("y", 0), ("\x03", 130))
+  for index, key in ["\r", "d", "\x1b", "w", "\x1b", last] { Stdin.after(1s * (index + 1), key) }
+  expect main() == u8(exit_code) and Terminal.mode is :normal
+  expect Stdout.out.contains("[y] quits") and Clock.now() - started >= 6s
 }
 
 test "a key that's pressed with Alt doesn't quit, and takes no turn" {

@@ -1,6 +1,6 @@
 // What the screen shows, and what each key does.
 import extra/term_ui as ui
-import extra/tui { Color, Frame, Key, Style }
+import extra/tui { Color, Frame, Key, Run, Style }
 import ./advice { Advice }
 import ./app { App }
 import ./game { Action }
@@ -18,6 +18,7 @@ const header_rows = 1
 const footer_rows = 3
 const beat_time = 400ms
 const key_help = "qweadzxc flap  space rest  t taunt  tab watch  u undo  ? help  esc quit"
+const quit_question = "Quit, and lose your flights and crowns? [y] quits"
 
 // The number pad and the arrows fly as the letters around S do.
 table action_for(key: Key) -> Action? {
@@ -44,7 +45,13 @@ table tone_color(tone: advice.Tone) -> Color {
 // This runs again after every key or timer, so change the state only inside a handler.
 pub fn show(edit app: App) {
   ui.intercept_keys(event => {
-    :key(key, :plain) = event else return false
+    :key(key, mods) = event else return false
+    if mods is not :plain {
+      // It's passed on, so that Ctrl-C and Ctrl-Z still work.
+      app.is_asking_to_quit = false
+      return false
+    }
+
     press(edit app, if key is :char(letter) { :char(letter.lower_ascii()) } else { key })
     true
   })
@@ -59,9 +66,15 @@ fn press(edit app: App, key: Key) {
     return
   }
 
+  if app.is_asking_to_quit {
+    app.is_asking_to_quit = false
+    if key is :char('y') { ui.quit() }
+    return
+  }
+
   if app.is_demonstrating() { return app.stop_demonstration() }
   match key {
-    :escape => ui.quit()
+    :escape => if app.has_played { app.is_asking_to_quit = true } else { ui.quit() }
     :char('?') => app.is_reading_guide = true
     :tab => app.watch_next()
     :char('u') | :backspace => app.undo()
@@ -76,6 +89,7 @@ fn press(edit app: App, key: Key) {
 // Centers the game on the terminal.
 fn draw(edit frame: Frame, app: App) {
   if frame.columns < screen_width or frame.rows < min_rows {
+    if app.is_asking_to_quit { return draw_cramped_question(edit frame) }
     frame.put(0, 0, "The sky needs {screen_width} by {min_rows}.", Style {})
     frame.put(0, 1, "Enlarge the window.", Style {})
     return
@@ -87,6 +101,18 @@ fn draw(edit frame: Frame, app: App) {
   if app.is_reading_guide { guide.draw(edit page) } else { draw_game(edit page, app) }
   frame = dark_frame((frame.columns, frame.rows))
   frame.put_frame((frame.columns - screen_width) / 2, (frame.rows - rows) / 2, page)
+}
+
+// Breaks the question between words if there's room, and otherwise wherever a row ends.
+fn draw_cramped_question(edit frame: Frame) {
+  lines = tui.wrap([Run { text: quit_question, style: Style {} }], frame.columns)
+  if lines.size <= frame.rows {
+    for row, line in lines { frame.put_row(0, row, line) }
+  } else {
+    for row in 0..frame.rows {
+      frame.put(-row * frame.columns, row, quit_question, Style {})
+    }
+  }
 }
 
 fn draw_game(edit page: Frame, app: App) {
@@ -153,6 +179,7 @@ fn draw_crowning(edit page: Frame, app: App) {
 }
 
 fn status_of(app: App) -> Advice {
+  if app.is_asking_to_quit { return Advice { tone: :danger, text: quit_question } }
   if app.is_demonstrating() {
     return Advice {
       tone: :chance,

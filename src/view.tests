@@ -690,3 +690,83 @@ test "whatever keys are pressed, every flight can be got back, just as it was" (
     sky = (sky + 1) % 5
   }
 }
+
+const question = "Quit, and lose your flights and crowns? [y] quits"
+
+type Outcome = quits | asks | goes_on
+
+// Types each group of keys, with a second between groups, once the guide is closed.
+fn outcome_of(groups: [Str]) -> Outcome {
+  var app = app_after(""), session = ui.Session.new((80, 24)), shown = ""
+  for keys in groups {
+    session.send_keys(keys)
+    session.advance(1s)
+    frame = session.render((edit provider) => with ui.View = edit provider { show(edit app) })
+    shown = frame.text()
+  }
+
+  if session.has_quit() { :quits } else if shown.contains(question) { :asks } else { :goes_on }
+}
+
+test "Esc quits at once until a turn is played" {
+  // The flap into the ground is refused, and a demonstration's turns aren't the player's.
+  expect outcome_of([each("", "x", "nrup\t"), "\x1b"]) == :quits
+  expect outcome_of(["v", "", "", "s", "\x1b"]) == :quits
+}
+
+test "after any turn Esc asks first, wherever that flight is now, and y quits" {
+  keys = each("d", "s", "t", "dr", "du", "dn", "dvs", levels.all[0].route.replace(" ", "") + "r")
+  expect outcome_of([keys, "\x1b"]) == :asks
+  expect outcome_of([keys, "\x1b", each("y", "Y")]) == :quits
+  expect outcome_of([keys, "y"]) == :goes_on
+}
+
+test "any other key only dismisses the question" {
+  // The last four are the up arrow, Shift-Tab, Ctrl-Y and Alt-Y.
+  key = each(
+    "w",
+    " ",
+    "u",
+    "r",
+    "n",
+    "v",
+    "?",
+    "\t",
+    "\r",
+    "\x1b",
+    "\x1b[A",
+    "\x1b[Z",
+    "\x19",
+    "\x1by",
+  )
+  expect outcome_of(["d", "\x1b", key, "y"]) == :goes_on
+
+  var app = app_after("d"), session = ui.Session.new((80, 24))
+  session.send_keys("\x1b")
+  session.send_keys(key)
+  frame = session.render((edit provider) => with ui.View = edit provider { show(edit app) })
+  expect frame.text() == screen_after("d")
+}
+
+test "the question waits for an answer" { expect outcome_of(["d", "\x1b", "", "", ""]) == :asks }
+
+test "Esc only closes the guide or a demonstration" {
+  expect outcome_of([each("", "d"), each("?", "v"), "\x1b"]) == :goes_on
+}
+
+test "the question shows in a window of any size, as far as it has cells" {
+  var app = app_after("d")
+  press(edit app, :escape)
+  rows = each(0, 1, 2, 3, 7, 23, 24, 60)
+  for columns in 0..=90 {
+    var frame = Frame.new((columns, rows))
+    draw(edit frame, app)
+    shown = frame.text().words().list().join("")
+    expect shown.contains(question.first_bytes(columns * rows).replace(" ", ""))
+  }
+}
+
+test "in a narrow window the question is broken between words" {
+  expect screen_after("d\x1b", (30, 10)).trim().lines()
+    == ["Quit, and lose your flights", "and crowns? [y] quits"]
+}

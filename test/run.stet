@@ -37,6 +37,8 @@ fn main() {
   terminal.add("w".bytes)
   wait_for(terminal, edit screen, "THE WREN GOES HIGHER")
   terminal.add("\x1b".bytes)
+  wait_for(terminal, edit screen, "[y] quits")
+  terminal.add("y".bytes)
 
   // Read to the end, since it can't end while the terminal's buffer is full.
   while tasks.limit_waits(10s, () => terminal.next()) is not none {}
