@@ -1,6 +1,6 @@
 # The Wren Goes Higher
 
-Whoever flies highest will rule the birds, and the wren has only a few wingbeats. Stow away on one bird after another, provoke a useful chase, and save your last flutter for the top of the eagle's climb. There are five skies. Each key is one turn, and nothing is random.
+Whoever flies highest will rule the birds, and the wren has only a few wingbeats. Stow away on one bird after another, provoke a useful chase, and save your last flutter for the top of the eagle's climb. There are five skies. Each move is one turn, and nothing is random.
 
     stet build      # writes tmp/main
     tmp/main        # needs a terminal of at least 80 by 24

@@ -24,12 +24,13 @@ const keys = """
   a   d   (the arrows and the number            u  r   undo, retry
   z x c   pad work too)                         n  p   next or previous sky
   space   rest, or fall if you're in the air    v      watch a way to win
-  t       taunt, so that hawks can see you      ? esc  this page, quit
+  t       taunt, so that hawks can see you      ? esc  help, quit (y confirms)
+  Undo takes back a retry too, and each sky keeps its flight until you quit.
   """
 
 fn rules() -> Text {
   """
-    Each key is one turn. The numbers 1 2 3 show where a bird will fly next.
+    Each move is one turn. The numbers 1 2 3 show where a bird will fly next.
     Flap onto a bird, or be where it arrives, and you're hidden on its back.
     Its suspicion ● grows by 1 a turn, or {taunt_suspicion} if you taunt. At full, you drop.
     Rest brings back a wingbeat ◆, but not in the thin air from height {thin_air} up.
@@ -55,5 +56,5 @@ pub fn draw(edit page: Frame) {
   page.append("is you. In the open, a diving hawk can catch you.", on_ink(pale))
   put_lines(edit page, 11, rules())
   put_lines(edit page, 16, keys)
-  page.put(29, 22, "Press any key to fly.", on_ink(muted))
+  page.put(29, 23, "Press any key to fly.", on_ink(muted))
 }

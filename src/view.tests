@@ -99,6 +99,12 @@ test "the key that closes the guide takes no turn" {
   expect screen_after("d?w") == screen_after("d")
 }
 
+test "the guide tells of undoing a retry, of each sky's flight, and of quitting" {
+  page = screen_after("?")
+  expect page.contains("Undo takes back a retry") and page.contains("flight until you quit.")
+  expect page.contains("quit (y confirms)") and page.contains("Press any key to fly.")
+}
+
 test "Caps Lock changes nothing" { expect screen_after("DW") == screen_after("dw") }
 
 test "each sky's tip fits the screen, and winning them all says so" {
