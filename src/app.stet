@@ -29,46 +29,106 @@ pub type App {
 }
   claim @logbooks.size == levels.all.size
 
+  // However the player came to it, the game is the one that the flight's moves give.
+  claim if @demonstration_turn is none and levels.all[@level_index].start() returns start {
+    identical(@game, flown(start, @logbooks[@level_index].flight))
+  }
+
+spec fn flown(start: Game, actions: [Action]) -> Game {
+  last = actions.last() else return start
+  forecast.after(flown(start, actions[..actions.size - 1]), last)
+}
+
 pub fn App.new() -> App { App { game: levels.all[0].start() } }
 
 pub fn App.level(self) -> Level { levels.all[@level_index] }
 
-// The actions of the flight that the player has under way in this sky.
-pub fn App.flight(self) -> [Action] { @logbooks[@level_index].flight }
+pub fn App.logbook(self) -> read Logbook { @logbooks[@level_index] }
 
-pub fn App.turn(self) -> Size { @demonstration_turn else @flight().size }
+pub fn App.turn(self) -> Size { @demonstration_turn else @logbook().flight.size }
 
 fn replay(start: Game, actions: [Action]) -> Game {
+  claim identical(result, flown(start, actions))
+
   var now = copy start
-  for action in actions { now.play(action) }
+  for done, action in actions {
+    invariant identical(now, flown(start, actions[..done]))
+
+    now.play(action)
+  }
+
   now
 }
 
-// Shows the player's flight as it was left.
-fn App.resume(edit self) {
-  @game = replay(@level().start(), @flight())
+// Goes to a sky, and to the flight that `logbook` has under way there.
+fn App.resume(edit self, index: LevelIndex, take logbook: Logbook) {
+  @game = replay(levels.all[index].start(), logbook.flight)
+  @level_index = index
+  @logbooks[index] = logbook
   @demonstration_turn = none
   @refusal = none
 }
 
+// Whether the player is in the same sky, and every other sky's flights are as they were.
+spec fn stays_in_sky(before: App, after: App) -> Bool {
+  after.level_index == before.level_index and every index, logbook in before.logbooks {
+    index == before.level_index or after.logbooks.get(index) == logbook
+  }
+}
+
+// Whether every flight and crown is as it was.
+spec fn keeps_everything(before: App, after: App) -> Bool {
+  after.logbooks == before.logbooks
+    and identical(after.won, before.won)
+    and after.has_played == before.has_played
+}
+
 pub fn App.retry(edit self) {
-  if @logbooks[@level_index].retry() { @resume() }
+  spec before = (old self).logbook()
+  claim stays_in_sky(old self, self)
+  claim if before.flight.is_empty() {
+    identical(self, old self)
+  } else {
+    @logbook().flight.is_empty() and @logbook().given_up == before.given_up + [before.flight]
+  }
+
+  var logbook = copy @logbook()
+  if logbook.retry() { @resume(@level_index, logbook) }
 }
 
 pub fn App.undo(edit self) {
-  if @logbooks[@level_index].undo() { @resume() }
+  spec before = (old self).logbook()
+  claim stays_in_sky(old self, self)
+  claim if before.flight.last() is some(last) {
+    @logbook().flight + [last] == before.flight and @logbook().given_up == before.given_up
+  } else if before.given_up.is_empty() {
+    identical(self, old self)
+  } else {
+    @logbook().given_up + [@logbook().flight] == before.given_up
+  }
+
+  var logbook = copy @logbook()
+  if logbook.undo() { @resume(@level_index, logbook) }
 }
 
 // After the last sky comes the first.
 pub fn App.change_sky(edit self, step: Int) {
-  @level_index = (@level_index + step).floor_mod(levels.all.size)
+  claim keeps_everything(old self, self)
+
+  index = (@level_index + step).floor_mod(levels.all.size)
   @watched = none
-  @resume()
+  @resume(index, @logbooks[index])
 }
 
 pub fn App.play(edit self, action: Action) {
   // The player's turn is the very one that a forecast plays.
   claim identical(@game, forecast.after(old @game, action))
+
+  // It's added to the flight unless it's refused, and no other flight changes.
+  spec before = (old self).logbook()
+  claim stays_in_sky(old self, self) and @logbook().given_up == before.given_up
+  claim @logbook().flight
+    == if (old @game).refusal(action) is none { before.flight + [action] } else { before.flight }
 
   @refusal = @game.refusal(action)
   if @refusal is none {
@@ -89,14 +149,26 @@ pub fn App.watch_next(edit self) {
 pub fn App.is_demonstrating(self) -> Bool { @demonstration_turn is not none }
 
 pub fn App.start_demonstration(edit self) {
+  claim keeps_everything(old self, self) and @level_index == old @level_index
+
   @game = @level().start()
   @demonstration_turn = 0
   @refusal = none
 }
 
-pub fn App.stop_demonstration(edit self) { @resume() }
+pub fn App.stop_demonstration(edit self) {
+  claim keeps_everything(old self, self) and @level_index == old @level_index
+  claim not @is_demonstrating()
+
+  @resume(@level_index, @logbook())
+}
 
 pub fn App.tick(edit self) {
+  claim keeps_everything(old self, self) and @level_index == old @level_index
+
+  // Outside a demonstration, the sky never moves by itself.
+  claim if not (old self).is_demonstrating() { identical(self, App { ..old self, beat: @beat }) }
+
   @beat += 1
   if @demonstration_turn is some(turn) and route.actions(@level().route).get(turn) is some(action) {
     @game.play(action)
