@@ -29,10 +29,17 @@ pub type App {
 }
   claim @logbooks.size == levels.all.size
 
+  // Until a turn is played, there's no flight to lose.
+  claim @has_played or every logbook in @logbooks { is_blank(logbook) }
+
   // However the player came to it, the game is the one that the flight's moves give.
   claim if @demonstration_turn is none and levels.all[@level_index].start() returns start {
     identical(@game, flown(start, @logbooks[@level_index].flight))
   }
+
+spec fn is_blank(logbook: Logbook) -> Bool {
+  logbook.flight.size == 0 and logbook.given_up.size == 0
+}
 
 spec fn flown(start: Game, actions: [Action]) -> Game {
   last = actions.last() else return start
@@ -62,6 +69,8 @@ fn replay(start: Game, actions: [Action]) -> Game {
 
 // Goes to a sky, and to the flight that `logbook` has under way there.
 fn App.resume(edit self, index: LevelIndex, take logbook: Logbook) {
+  proved require @has_played or is_blank(logbook)
+
   @game = replay(levels.all[index].start(), logbook.flight)
   @level_index = index
   @logbooks[index] = logbook

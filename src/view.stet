@@ -61,6 +61,10 @@ pub fn show(edit app: App) {
 }
 
 fn press(edit app: App, key: Key) {
+  claim before ui.quit() {
+    not (old app).has_played or ((old app).is_asking_to_quit and key == :char('y'))
+  }
+
   if app.is_reading_guide {
     app.is_reading_guide = false
     return
