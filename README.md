@@ -46,6 +46,12 @@ These hold for every turn of any sky. `stet prove --list-claims` lists the claim
 **The forecast** (src/forecast.stet, src/picture.stet, src/app.stet)
 - It plays the same turns as resting does. Each mark gives a turn on which a bird of that species is in that cell, and none of the next 3 turns is left out, or of the next 9 for her carrier and the watched bird. Where two fall on one cell, the earlier is kept. Drawing the marks is only tested.
 
+**Your flights** (src/app.stet, src/view.stet)
+- A retry keeps the flight that you give up. Undo takes back your last turn, or on turn 0 your last retry. Neither changes the sky that you're in, or any other sky's flights.
+- Changing skies and watching a demonstration leave every flight and crown as it was.
+- Outside a demonstration, the game is exactly the one that your flight's moves give from the start of the sky, however you came back to it. It never moves by itself.
+- While you have any flight, Ctrl-C aside, the only key that quits is `y` in answer to the question. That Esc asks it, and that it's shown, are only tested.
+
 Playing a turn never panics. That isn't proved of reading a map, of the advice or of drawing.
 
 ## What's only tested
@@ -54,7 +60,8 @@ Playing a turn never panics. That isn't proved of reading a map, of the advice o
 - The rest of each species' habits, such as when a hawk dives, hunts or flees, how long a bird stays, and that it gets where it's going. A hawk's escape is tried from every cell where a crow could reach it, in each sky.
 - That the screen shows the real marks, birds, counts, sight, perches and rising air, and that the sky can be made out with few colors or none. The marks, birds and counts are read back from the screen on every turn of each sky's route, with the view scrolled and not, and under generated play.
 - That each sky can be won from its start, and that an eagle reaches its summit.
-- Which key is which direction, undo, the advice and the handling of the terminal.
+- That each sky still gives the same flights, by a fingerprint of its route and of random moves off it.
+- Which key does what, the advice and the handling of the terminal. Generated runs of moves, undo, retries, changes of sky and demonstrations are compared with a model that keeps every game.
 
 ## What's checked at run time
 As each sky starts, its map has to fit, use only known marks, have a wren, and have nobody above its summit.
