@@ -4,6 +4,7 @@ import ./game { Action, Game, Refusal }
 import ./levels { Level }
 import ./logbook { Logbook }
 import ./route
+import ./score { Score }
 
 pub type LevelIndex = Int where 0 <= it < levels.all.size
 
@@ -12,8 +13,6 @@ pub type App {
   pub is_asking_to_quit: Bool = false,
   // Whether the player has played any turn, even one that was then undone.
   pub readonly has_played: Bool = false,
-  // The skies that the player has won since the program started.
-  pub readonly won: Set<LevelIndex> = Set(),
   pub readonly level_index: LevelIndex = 0,
   pub readonly game: Game,
   // The player's own flights in each sky, which a demonstration leaves alone.
@@ -54,6 +53,11 @@ pub fn App.logbook(self) -> read Logbook { @logbooks[@level_index] }
 
 pub fn App.turn(self) -> Size { @demonstration_turn else @logbook().flight.size }
 
+// A sky is crowned exactly when it has a best.
+pub fn App.best_score(self, index: LevelIndex) -> Score? { @logbooks[index].best_score() }
+
+pub fn App.crowns(self) -> Size { @logbooks.count(logbook => logbook.best is not none) }
+
 fn replay(start: Game, actions: [Action]) -> Game {
   claim identical(result, flown(start, actions))
 
@@ -85,11 +89,9 @@ spec fn stays_in_sky(before: App, after: App) -> Bool {
   }
 }
 
-// Whether every flight and crown is as it was.
+// Whether every flight and best is as it was.
 spec fn keeps_everything(before: App, after: App) -> Bool {
-  after.logbooks == before.logbooks
-    and identical(after.won, before.won)
-    and after.has_played == before.has_played
+  after.logbooks == before.logbooks and after.has_played == before.has_played
 }
 
 pub fn App.retry(edit self) {
@@ -140,13 +142,12 @@ pub fn App.play(edit self, action: Action) {
     == if (old @game).refusal(action) is none { before.flight + [action] } else { before.flight }
 
   @refusal = @game.refusal(action)
-  if @refusal is none {
-    @logbooks[@level_index].record(action)
-    @has_played = true
-  }
+  if @refusal is not none { return }
 
+  @logbooks[@level_index].record(action)
+  @has_played = true
   @game.play(action)
-  if @game.ending == :crowned { @won.add(@level_index) }
+  if @game.ending == :crowned { _ = @logbooks[@level_index].record_win() }
 }
 
 // After the last bird, none is watched.

@@ -6,8 +6,8 @@
 //     =  a ledge        Y        a branch            & | # ^  leaves, trunk, wall and rock
 import ./game { Game, Wingbeats }
 
-// `route` is one way to win.
-pub data Level { name: Str, tip: Str, wingbeats: Wingbeats, route: Str, map: Str }
+// A win in `par` turns or fewer earns a star. `route` is one way to win, which may take longer.
+pub data Level { name: Str, tip: Str, wingbeats: Wingbeats, par: Size, route: Str, map: Str }
 
 pub fn Level.start(self) -> Game { Game(@map, @wingbeats) }
 
@@ -15,6 +15,7 @@ const barnyard = Level {
   name: "The Barnyard",
   tip: "Wait at the grain for the pigeon. From its loft, catch the passing eagle.",
   wingbeats: 3,
+  par: 34,
   route: "dsssssssssssssss dssssss wwssssssss w",
   map: """
     .........T.........
@@ -42,6 +43,7 @@ const rookery = Level {
   name: "The Rookery",
   tip: "Taunt the hawk from the crow's tree. Ride the chase up to the high ledge.",
   wingbeats: 4,
+  par: 32,
   route: "dddsssssssssss dseddss tasss esssssssss dssssss essssss w",
   map: """
     .............T.....
@@ -76,6 +78,7 @@ const cloudbank = Level {
   name: "The Cloudbank",
   tip: "Clouds block sight. With no high ledge, time the chase to meet the eagle.",
   wingbeats: 4,
+  par: 36,
   route: "aaassssssssss asqwssaassaassss tsssss css wssssssss wasssssss w",
   map: """
     ......T............
@@ -110,6 +113,7 @@ const gorge = Level {
   name: "Hawk Gorge",
   tip: "Only one of the hawks will flee toward the eagle. Mind the other.",
   wingbeats: 3,
+  par: 50,
   route: "aaasssaassssssss swwsssss wwsdss tsssdsss wsssss esssss w",
   map: """
     ..............T....
@@ -144,6 +148,7 @@ const crowning = Level {
   name: "The Crowning",
   tip: "The first eagle's patience won't last to the top. Change eagles on the way.",
   wingbeats: 4,
+  par: 51,
   route: "dsssssssssssss asqasssas tdsss wssss qsssssssssss xssss w",
   map: """
     .............T.....

@@ -2,6 +2,7 @@ import codec
 import random
 import sha256
 import ./bird { Bird, Species }
+import ./flights
 import ./flock
 import ./game { Action }
 import ./route
@@ -17,6 +18,20 @@ test "every sky can be won by its route" {
   }
 
   expect game.ending == :crowned
+}
+
+expect all.map(level => Int(level.par)) == [34, 32, 36, 50, 51]
+
+test "every par can be reached" {
+  index = each(0..all.size)
+  flight = route.actions(flights.at_par[index])
+  var game = all[index].start()
+  for action in flight {
+    expect game.refusal(action) is none
+    game.play(action)
+  }
+
+  expect game.ending == :crowned and flight.size == all[index].par
 }
 
 test "left alone, the birds start no chase, and an eagle keeps reaching the summit" {

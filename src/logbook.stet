@@ -1,12 +1,15 @@
 // What the player has flown in one sky. Nothing in a game is random, so a flight's actions are
 // enough to bring it back.
 import ./game { Action }
+import ./score { Score }
 
 pub type Logbook {
   // The flight that's under way.
   pub readonly flight: List<Action> = [],
   // The flights that were given up for a retry, oldest first.
   pub readonly given_up: List<List<Action>> = [],
+  // The best of the winning flights, even if it has since been undone.
+  pub readonly best: List<Action>? = none,
 }
 
 pub fn Logbook.new() -> Logbook { Logbook {} }
@@ -24,5 +27,14 @@ pub fn Logbook.retry(edit self) -> Bool {
 pub fn Logbook.undo(edit self) -> Bool {
   if @flight.pop() is not none { return true }
   @flight = @given_up.pop() else return false
+  true
+}
+
+pub fn Logbook.best_score(self) -> Score? { Score(try @best) }
+
+// Call this when the flight under way has won. Returns whether it's a new best.
+pub fn Logbook.record_win(edit self) -> Bool {
+  if @best_score() is some(standing) and not Score(@flight).beats(standing) { return false }
+  @best = @flight
   true
 }

@@ -156,8 +156,13 @@ fn draw_header(edit page: Frame, app: App) {
 }
 
 fn draw_crowning(edit page: Frame, app: App) {
-  crowns = List.filled_by(levels.all.size, index => if app.won.has(index) { "♛" } else { "·" })
-  verdict = if app.won.size == levels.all.size {
+  crowns = List.filled_by(levels.all.size, index => if app.best_score(index) is not none {
+    "♛"
+  } else {
+    "·"
+  })
+
+  verdict = if app.crowns() == levels.all.size {
     "Every sky is hers."
   } else {
     "The birds have their ruler."

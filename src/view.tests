@@ -1,7 +1,9 @@
 import colors { ColorSupport }
 import ./bird { Bird, Species }
+import ./flights { at_par, slow_rookery, thrifty_barnyard }
 import ./game { Game }
 import ./plumage
+import ./score { Score }
 import ./screen { Screen, on_terminal, text }
 import ./sight { can_see, look }
 import ./space { Column, Height, Spot }
@@ -87,7 +89,7 @@ test "v plays a winning route, and any key brings back the player's own flight" 
   before = copy app.game.wren
   press(edit app, :char('v'))
   for _ in 0..100 { app.tick() }
-  expect app.game.ending == :crowned and app.won.is_empty()
+  expect app.game.ending == :crowned and app.crowns() == 0
 
   press(edit app, :char('w'))
   app.tick()
@@ -345,7 +347,7 @@ test "being caught is no win, and u takes it back" {
   // From the crow's tree she taunts the cloudbank's hawk, and goes on taunting as it arrives.
   keys = "nn" + "aaassssssssss asqwssaassaa ttt".replace(" ", "")
   caught = app_after(keys)
-  expect caught.game.ending == :caught and caught.won.is_empty()
+  expect caught.game.ending == :caught and caught.crowns() == 0
   expect screen_after(keys).contains("The hawk has you.")
   expect screen_after(keys + "u") == screen_after(keys[..keys.size - 1])
 }
@@ -618,10 +620,18 @@ test "each sky keeps its flight, and undo stays in the sky" {
   }
 }
 
-// The whole game after each step that undo can take back, and the turn that it was on.
-data Snapshot { game: Game, turn: Int }
+// The whole game after each step that undo can take back, and the turns and flaps that it took.
+data Snapshot { game: Game, turn: Int, flaps: Int = 0 }
 
-type Errand = move(Action) | follow_route | undo | retry | next | previous | demonstrate(u8)
+type Errand =
+  | move(Action)
+  | follow_route
+  | fly_par
+  | undo
+  | retry
+  | next
+  | previous
+  | demonstrate(u8)
 
 fn key_for(action: Action) -> Char {
   "qweadzxcst".char_list().first_where(letter => route.action_for(letter) == action)
@@ -635,6 +645,7 @@ fn move_both(edit app: App, edit snapshots: List<Snapshot>, action: Action) {
   if next.game.refusal(action) is not none { return }
   next.game.play(action)
   next.turn += 1
+  if action is :flap(_) { next.flaps += 1 }
   snapshots.push(next)
 }
 
@@ -644,16 +655,19 @@ fn check_shows(app: App, sky: Int, expected: Snapshot) {
   expect app.game.suspicions == expected.game.suspicions and app.game.ending == expected.game.ending
 }
 
-test "whatever keys are pressed, every flight can be got back, just as it was" (
+test "whatever keys are pressed, every flight can be got back as it was, and each best is kept" (
   errands: List<Errand>,
 ) {
-  var app = app_after(""), sky = 0, won = Set<Int>()
+  var app = app_after(""), sky = 0, wins = List.filled(5, List<(Int, Int)>())
   var skies = levels.all.map(level => List.filled(1, Snapshot { game: level.start(), turn: 0 }))
   for errand in errands.first_items(40) {
     match errand {
       :move(action) => move_both(edit app, edit skies[sky], action)
       // From turn 0 the route wins, and from any other it's a long flight of some kind.
       :follow_route => for action in route.actions(levels.all[sky].route) {
+        move_both(edit app, edit skies[sky], action)
+      }
+      :fly_par => for action in route.actions(at_par[sky]) {
         move_both(edit app, edit skies[sky], action)
       }
       :undo => {
@@ -681,9 +695,12 @@ test "whatever keys are pressed, every flight can be got back, just as it was" (
 
     app.tick()
     now = skies[sky][skies[sky].size - 1]
-    if now.game.ending == :crowned { won.add(sky) }
+    if now.game.ending == :crowned { wins[sky].push((now.turn, now.flaps)) }
     check_shows(app, sky, now)
-    expect app.won.size == won.size and app.won.all(index => won.has(index))
+    expect app.crowns() == wins.count(scores => not scores.is_empty())
+    for index, scores in wins {
+      expect app.best_score(index) == scores.min().map(((turns, flaps)) => Score { turns, flaps })
+    }
   }
 
   for _ in levels.all {
@@ -776,4 +793,15 @@ test "the question shows in a window of any size, as far as it has cells" {
 test "in a narrow window the question is broken between words" {
   expect screen_after("d\x1b", (30, 10)).trim().lines()
     == ["Quit, and lose your flights", "and crowns? [y] quits"]
+}
+
+test "a best gives way to fewer turns or fewer flaps, and to nothing else" {
+  var app = app_after("n" + slow_rookery)
+  expect app.best_score(1) == Score { turns: 51, flaps: 12 }
+  type_keys(edit app, "r{at_par[1]}r{slow_rookery}" + "u".repeat(200))
+  expect app.best_score(1) == Score { turns: 32, flaps: 8 } and app.crowns() == 1
+
+  // The last flight ties with the one before, and ends with another flap.
+  type_keys(edit app, "p{at_par[0]}r{thrifty_barnyard}uq")
+  expect app.game.ending == :crowned and app.logbook().best == route.actions(thrifty_barnyard)
 }
