@@ -23,6 +23,8 @@ pub type App {
   pub readonly watched: Size? = none,
   // Why the last key did nothing.
   pub readonly refusal: Refusal? = none,
+  // Whether the move that was just played set a best.
+  pub readonly is_new_best: Bool = false,
   // Counts the frames of the animation, which doesn't affect the game.
   pub readonly beat: Size = 0,
 }
@@ -58,6 +60,10 @@ pub fn App.best_score(self, index: LevelIndex) -> Score? { @logbooks[index].best
 
 pub fn App.crowns(self) -> Size { @logbooks.count(logbook => logbook.best is not none) }
 
+pub fn App.has_star(self, index: LevelIndex) -> Bool {
+  @best_score(index) is some(best) and best.earns_star(levels.all[index].par)
+}
+
 fn replay(start: Game, actions: [Action]) -> Game {
   claim identical(result, flown(start, actions))
 
@@ -80,6 +86,7 @@ fn App.resume(edit self, index: LevelIndex, take logbook: Logbook) {
   @logbooks[index] = logbook
   @demonstration_turn = none
   @refusal = none
+  @is_new_best = false
 }
 
 // Whether the player is in the same sky, and every other sky's flights are as they were.
@@ -147,7 +154,7 @@ pub fn App.play(edit self, action: Action) {
   @logbooks[@level_index].record(action)
   @has_played = true
   @game.play(action)
-  if @game.ending == :crowned { _ = @logbooks[@level_index].record_win() }
+  if @game.ending == :crowned { @is_new_best = @logbooks[@level_index].record_win() }
 }
 
 // After the last bird, none is watched.

@@ -5,7 +5,7 @@ import ./advice { Advice }
 import ./app { App }
 import ./game { Action }
 import ./guide
-import ./levels
+import ./honors
 import ./picture
 import ./roster
 import ./route
@@ -126,8 +126,11 @@ fn draw_game(edit page: Frame, app: App) {
   page.put_frame(0, header_rows, picture.draw(app.game, app.watched, rows, app.beat))
   birds = roster.draw(app.game, app.watched, (screen_width - picture.width, rows))
   page.put_frame(picture.width, header_rows, birds)
+  honors.draw_par(edit page, app, footer)
 
-  if app.game.ending == :crowned and not app.is_demonstrating() { draw_crowning(edit page, app) }
+  if app.game.ending == :crowned and not app.is_demonstrating() {
+    honors.draw_crowning(edit page, app)
+  }
 
   draw_footer(edit page, footer, status_of(app), app.level().tip)
 }
@@ -153,38 +156,6 @@ fn draw_header(edit page: Frame, app: App) {
   page.put(20, 0, "{app.level_index + 1}. {app.level().name}", on_ink(pale))
   page.put(44, 0, "♛ at {app.game.sky.summit + 1}", on_ink(gold))
   page.put(picture.width + 1, 0, "Turn {app.turn()}", on_ink(muted))
-}
-
-fn draw_crowning(edit page: Frame, app: App) {
-  crowns = List.filled_by(levels.all.size, index => if app.best_score(index) is not none {
-    "♛"
-  } else {
-    "·"
-  })
-
-  verdict = if app.crowns() == levels.all.size {
-    "Every sky is hers."
-  } else {
-    "The birds have their ruler."
-  }
-
-  lines = [
-    "",
-    "THE WREN GOES HIGHER",
-    verdict,
-    "Height {app.game.wren.at.y}, in {app.turn()} turns",
-    "",
-    crowns.join("  "),
-    "",
-  ]
-
-  // She wins near the top of the sky, so the banner keeps to the lower part.
-  top = page.rows - 16
-  width = 35
-  for index, line in lines {
-    centered = (" ".repeat((width - line.char_count()) / 2) + line).pad_end(width)
-    page.put((picture.width - width) / 2 + 2, top + index, centered, scenery.badge(gold))
-  }
 }
 
 fn status_of(app: App) -> Advice {

@@ -7,6 +7,7 @@ import ./score { Score }
 import ./screen { Screen, on_terminal, text }
 import ./sight { can_see, look }
 import ./space { Column, Height, Spot }
+import ./levels
 
 const needs_a_bird = "No wingbeats, and no rest up here. You need a bird, or u to undo."
 
@@ -79,7 +80,9 @@ test "u takes back a turn, even the one that ended the flight" {
 
   all_but_last = "dsssssssssssssssdsssssswwssssssss"
   expect screen_after(all_but_last + "w").contains("The wren goes higher!")
-  expect screen_after(all_but_last + "wu") == screen_after(all_but_last)
+
+  // The win leaves a best on the screen, so the other flight follows a win too.
+  expect screen_after(all_but_last + "wu") == screen_after("{all_but_last}wr{all_but_last}")
 }
 
 test "v plays a winning route, and any key brings back the player's own flight" {
@@ -590,8 +593,9 @@ test "a flight that had ended comes back from a retry as it was" {
     ("nn" + "aaassssssssss asqwssaassaa ttt".replace(" ", ""), "The hawk has you."),
   )
 
+  // Only the move that sets a best says "New best", so the last move is played a second time.
   back = screen_after(keys + "rsuu")
-  expect back.contains(ending) and back == screen_after(keys)
+  expect back.contains(ending) and back == screen_after("{keys}u{keys.last_bytes(1)}")
 }
 
 test "a demonstration leaves a retry to be undone" {
@@ -804,4 +808,52 @@ test "a best gives way to fewer turns or fewer flaps, and to nothing else" {
   // The last flight ties with the one before, and ends with another flap.
   type_keys(edit app, "p{at_par[0]}r{thrifty_barnyard}uq")
   expect app.game.ending == :crowned and app.logbook().best == route.actions(thrifty_barnyard)
+}
+
+test "the par is on show on every turn, and the best's turns once there is one" {
+  (level, par) = each((0, 34), (1, 32), (2, 36), (3, 50), (4, 51))
+  for app in along_route(level) {
+    rows = screen_of(app).rows.map(row => text(row[60..]))
+    expect rows[18].trim() == "Par {par}" and rows[19].is_blank()
+  }
+
+  expect screen_after("n".repeat(level) + at_par[level] + "rs").contains("Best {par} ★")
+}
+
+fn shows_all(screen: Str, texts: [Str]) -> Bool { texts.all(words => screen.contains(words)) }
+
+test "in the rookery, the banner tells of a first best, a better one and the best that stands" {
+  first = screen_after("n{slow_rookery}")
+  expect shows_all(first, ["in 51 turns, 12 flaps", "New best", "·   ♛   ·   ·   ·"])
+  expect first.count("Par 32") == 2 and not first.contains("★")
+
+  second = screen_after("n{slow_rookery}r{at_par[1]}")
+  expect shows_all(second, ["in 32 turns, 8 flaps", "New best", "·   ♛★  ·   ·   ·"])
+
+  third = screen_after("n{slow_rookery}r{at_par[1]}r{slow_rookery}")
+  expect shows_all(third, ["in 51 turns, 12 flaps", "Best 32 turns, 8 flaps", "♛★"])
+  expect not third.contains("New best")
+}
+
+test "in the barnyard, refused and undone moves don't count, and a tie is no new best" {
+  expect shows_all(screen_after(at_par[0]), ["in 34 turns, 9 flaps", "♛★"])
+
+  keys = "{at_par[0]}rxau{thrifty_barnyard}"
+  expect shows_all(screen_after(keys), ["in 34 turns, 5 flaps", "New best"])
+
+  tie = screen_after(keys + "uq")
+  expect shows_all(tie, ["THE WREN GOES HIGHER", "in 34 turns, 5 flaps", "Best 34 turns, 5 flaps"])
+  expect not tie.contains("New best")
+}
+
+test "New best stays until she leaves that turn" {
+  expect screen_after(at_par[0] + each("s", "\t", "?s")).contains("New best")
+  expect screen_after(at_par[0] + each("np", "ru", "vs")).contains("Best 34 turns, 9 flaps")
+}
+
+test "the banner widens for a very long flight" {
+  // The barnyard's birds are back where they began every 180 turns.
+  app = app_after("asds".repeat(270) + thrifty_barnyard)
+  expect screen_of(app).rows
+    .any(row => text(row).contains(" Height 18, in 1,114 turns, 545 flaps "))
 }
