@@ -8,6 +8,10 @@ import ./score { Score }
 
 pub type LevelIndex = Int where 0 <= it < levels.all.size
 
+// A winning flight that plays by itself, and how far it has got. It's the sky's route, unless it's
+// the player's best.
+pub data Demonstration { flight: List<Action>, is_best: Bool, turn: Size = 0 }
+
 pub type App {
   pub is_reading_guide: Bool = true,
   pub is_asking_to_quit: Bool = false,
@@ -17,12 +21,13 @@ pub type App {
   pub readonly game: Game,
   // The player's own flights in each sky, which a demonstration leaves alone.
   logbooks: List<Logbook> = List.filled(levels.all.size, Logbook()),
-  // While the sky's route plays by itself, this is how far it has got.
-  demonstration_turn: Size? = none,
+  pub readonly demonstration: Demonstration? = none,
   // The bird whose sight and whole forecast are shown.
   pub readonly watched: Size? = none,
   // Why the last key did nothing.
   pub readonly refusal: Refusal? = none,
+  // Whether the player has just asked to see a best where there's none.
+  pub readonly is_best_missing: Bool = false,
   // Whether the move that was just played set a best.
   pub readonly is_new_best: Bool = false,
   // Counts the frames of the animation, which doesn't affect the game.
@@ -34,7 +39,7 @@ pub type App {
   claim @has_played or every logbook in @logbooks { is_blank(logbook) }
 
   // However the player came to it, the game is the one that the flight's moves give.
-  claim if @demonstration_turn is none and levels.all[@level_index].start() returns start {
+  claim if @demonstration is none and levels.all[@level_index].start() returns start {
     identical(@game, flown(start, @logbooks[@level_index].flight))
   }
 
@@ -53,7 +58,7 @@ pub fn App.level(self) -> Level { levels.all[@level_index] }
 
 pub fn App.logbook(self) -> read Logbook { @logbooks[@level_index] }
 
-pub fn App.turn(self) -> Size { @demonstration_turn else @logbook().flight.size }
+pub fn App.turn(self) -> Size { @demonstration?.turn else @logbook().flight.size }
 
 // A sky is crowned exactly when it has a best.
 pub fn App.best_score(self, index: LevelIndex) -> Score? { @logbooks[index].best_score() }
@@ -84,8 +89,9 @@ fn App.resume(edit self, index: LevelIndex, take logbook: Logbook) {
   @game = replay(levels.all[index].start(), logbook.flight)
   @level_index = index
   @logbooks[index] = logbook
-  @demonstration_turn = none
+  @demonstration = none
   @refusal = none
+  @is_best_missing = false
   @is_new_best = false
 }
 
@@ -148,6 +154,7 @@ pub fn App.play(edit self, action: Action) {
   claim @logbook().flight
     == if (old @game).refusal(action) is none { before.flight + [action] } else { before.flight }
 
+  @is_best_missing = false
   @refusal = @game.refusal(action)
   if @refusal is not none { return }
 
@@ -163,14 +170,27 @@ pub fn App.watch_next(edit self) {
   @watched = if next < @game.birds.size { next } else { none }
 }
 
-pub fn App.is_demonstrating(self) -> Bool { @demonstration_turn is not none }
+pub fn App.is_demonstrating(self) -> Bool { @demonstration is not none }
 
-pub fn App.start_demonstration(edit self) {
+fn App.demonstrate(edit self, take flight: List<Action>, is_best: Bool) {
+  @game = @level().start()
+  @demonstration = Demonstration { flight, is_best }
+  @refusal = none
+}
+
+pub fn App.show_route(edit self) {
   claim keeps_everything(old self, self) and @level_index == old @level_index
 
-  @game = @level().start()
-  @demonstration_turn = 0
-  @refusal = none
+  @demonstrate(route.actions(@level().route), is_best: false)
+}
+
+pub fn App.show_best(edit self) {
+  claim keeps_everything(old self, self) and @level_index == old @level_index
+
+  match @logbook().best {
+    some(best) => @demonstrate(best, is_best: true)
+    none => @is_best_missing = true
+  }
 }
 
 pub fn App.stop_demonstration(edit self) {
@@ -187,8 +207,8 @@ pub fn App.tick(edit self) {
   claim if not (old self).is_demonstrating() { identical(self, App { ..old self, beat: @beat }) }
 
   @beat += 1
-  if @demonstration_turn is some(turn) and route.actions(@level().route).get(turn) is some(action) {
+  if edit @demonstration is some(shown) and shown.flight.get(shown.turn) is some(action) {
     @game.play(action)
-    @demonstration_turn = turn + 1
+    shown.turn += 1
   }
 }

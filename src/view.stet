@@ -82,7 +82,8 @@ fn press(edit app: App, key: Key) {
     :char('?') => app.is_reading_guide = true
     :tab => app.watch_next()
     :char('u') | :backspace => app.undo()
-    :char('v') => app.start_demonstration()
+    :char('v') => app.show_route()
+    :char('b') => app.show_best()
     :char('r') => app.retry()
     :char('n') => app.change_sky(1)
     :char('p') => app.change_sky(-1)
@@ -160,13 +161,12 @@ fn draw_header(edit page: Frame, app: App) {
 
 fn status_of(app: App) -> Advice {
   if app.is_asking_to_quit { return Advice { tone: :danger, text: quit_question } }
-  if app.is_demonstrating() {
-    return Advice {
-      tone: :chance,
-      text: "Here's one way to win. Any key goes back to your flight.",
-    }
+  if app.demonstration is some(shown) {
+    flight = if shown.is_best { "your own best" } else { "one way to win" }
+    return Advice { tone: :chance, text: "Here's {flight}. Any key goes back to your flight." }
   }
 
+  if app.is_best_missing { return Advice { tone: :danger, text: "No win here yet." } }
   if app.refusal is some(refusal) and app.game.ending is none {
     return Advice { tone: :danger, text: advice.explain(refusal) }
   }

@@ -635,7 +635,7 @@ type Errand =
   | retry
   | next
   | previous
-  | demonstrate(u8)
+  | demonstrate(beats: u8, is_best: Bool)
 
 fn key_for(action: Action) -> Char {
   "qweadzxcst".char_list().first_where(letter => route.action_for(letter) == action)
@@ -690,10 +690,10 @@ test "whatever keys are pressed, every flight can be got back as it was, and eac
         type_keys(edit app, "p")
         sky = (sky + 4) % 5
       }
-      :demonstrate(beats) => {
-        type_keys(edit app, "v")
+      :demonstrate(beats, is_best) => {
+        type_keys(edit app, if is_best { "b" } else { "v" })
         for _ in 0..beats { app.tick() }
-        type_keys(edit app, "r")
+        if not (is_best and wins[sky].is_empty()) { type_keys(edit app, "r") }
       }
     }
 
@@ -856,4 +856,38 @@ test "the banner widens for a very long flight" {
   app = app_after("asds".repeat(270) + thrifty_barnyard)
   expect screen_of(app).rows
     .any(row => text(row).contains(" Height 18, in 1,114 turns, 545 flaps "))
+}
+
+fn text_of(app: App) -> Text {
+  var frame = Frame.new((80, 24))
+  draw(edit frame, app)
+  frame.text()
+}
+
+test "b plays the player's best and v the route, a turn on each beat, until any key is pressed" {
+  (key, flight, caption) =
+    each(("b", at_par[1], "Here's your own best."), ("v", slow_rookery, "Here's one way to win."))
+
+  keys = "n{at_par[1]}rdd"
+  var app = app_after(keys + key), left = app_after(keys), by_hand = app_after("n")
+  for move in flight.chars {
+    app.tick()
+    left.tick()
+    press(edit by_hand, :char(move))
+    check_shows(app, 1, Snapshot { game: by_hand.game, turn: by_hand.turn() })
+    expect text_of(app).contains(caption) and not text_of(app).contains("THE WREN GOES HIGHER")
+  }
+
+  type_keys(edit app, "r")
+  expect text_of(app) == text_of(left)
+}
+
+test "with no best, b says so and changes nothing, even once she's caught" {
+  keys = each("dsssss", "nn" + "aaassssssssssasqwssaassaattt", at_par[0] + "ns")
+  var lines = screen_after(keys).lines().map(line => Text(line))
+  lines[21] = " No win here yet."
+  expect screen_after(keys + "b").lines().map(line => Text(line)) == lines
+
+  next = each("s", "u", "r", "n", "vs")
+  expect screen_after(keys + "b" + next) == screen_after(keys + next)
 }
