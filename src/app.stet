@@ -1,6 +1,6 @@
 // What the player is doing. This module knows nothing about the screen.
 import ./forecast
-import ./game { Action, Game, Refusal }
+import ./game { Action, Ending, Game, Refusal }
 import ./levels { Level }
 import ./logbook { Logbook }
 import ./route
@@ -12,9 +12,14 @@ pub type LevelIndex = Int where 0 <= it < levels.all.size
 // the player's best.
 pub data Demonstration { flight: List<Action>, is_best: Bool, turn: Size = 0 }
 
+// `endings` says how each sky's flight has ended, so that drawing the list needn't replay them.
+pub data SkyList { chosen: LevelIndex, endings: List<Ending?> }
+
 pub type App {
   pub is_reading_guide: Bool = true,
   pub is_asking_to_quit: Bool = false,
+  // The list of skies, while it's open.
+  pub readonly sky_list: SkyList? = none,
   // Whether the player has played any turn, even one that was then undone.
   pub readonly has_played: Bool = false,
   pub readonly level_index: LevelIndex = 0,
@@ -60,6 +65,8 @@ pub fn App.logbook(self) -> read Logbook { @logbooks[@level_index] }
 
 pub fn App.turn(self) -> Size { @demonstration?.turn else @logbook().flight.size }
 
+pub fn App.turn_in(self, index: LevelIndex) -> Size { @logbooks[index].flight.size }
+
 // A sky is crowned exactly when it has a best.
 pub fn App.best_score(self, index: LevelIndex) -> Score? { @logbooks[index].best_score() }
 
@@ -67,6 +74,10 @@ pub fn App.crowns(self) -> Size { @logbooks.count(logbook => logbook.best is not
 
 pub fn App.has_star(self, index: LevelIndex) -> Bool {
   @best_score(index) is some(best) and best.earns_star(levels.all[index].par)
+}
+
+pub fn App.stars(self) -> Size {
+  List.filled_by(levels.all.size, index => @has_star(index)).count(has_star => has_star)
 }
 
 fn replay(start: Game, actions: [Action]) -> Game {
@@ -142,6 +153,38 @@ pub fn App.change_sky(edit self, step: Int) {
   index = (@level_index + step).floor_mod(levels.all.size)
   @watched = none
   @resume(index, @logbooks[index])
+}
+
+pub fn App.open_list(edit self) {
+  claim keeps_everything(old self, self) and @level_index == old @level_index
+
+  endings = List.filled_by(levels.all.size, index => {
+    replay(levels.all[index].start(), @logbooks[index].flight).ending
+  })
+
+  @sky_list = SkyList { chosen: @level_index, endings }
+}
+
+pub fn App.move_choice(edit self, step: Int) {
+  claim keeps_everything(old self, self) and @level_index == old @level_index
+
+  if edit @sky_list is some(list) {
+    list.chosen = (list.chosen + step).floor_mod(levels.all.size)
+  }
+}
+
+pub fn App.close_list(edit self) {
+  claim keeps_everything(old self, self) and @level_index == old @level_index
+
+  @sky_list = none
+}
+
+pub fn App.enter_chosen_sky(edit self) {
+  claim keeps_everything(old self, self)
+  claim if old @sky_list is some(list) { @level_index == list.chosen }
+
+  list = @sky_list.take() else return
+  if list.chosen != @level_index { @change_sky(list.chosen - @level_index) }
 }
 
 pub fn App.play(edit self, action: Action) {

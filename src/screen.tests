@@ -67,3 +67,8 @@ pub fn Screen.digits(self) -> Map<Spot, Letter> {
 
 // Returns a line of the list beside the sky, where each bird has three.
 pub fn Screen.roster(self, bird: Size, line: Size) -> [Letter] { @rows[3 * bird + line][60..] }
+
+// Returns the rows of the list of skies, with one space between words.
+pub fn listed_skies(screen: Str) -> List<Text> {
+  screen.lines().filter(line => line.contains("Par ")).map(line => line.words().list().join(" "))
+}

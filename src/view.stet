@@ -10,6 +10,7 @@ import ./picture
 import ./roster
 import ./route
 import ./scenery { dark_frame, gold, ink, muted, on_ink, pale }
+import ./sky_list
 import ./space
 
 const screen_width = 80
@@ -17,7 +18,7 @@ const min_rows = 24
 const header_rows = 1
 const footer_rows = 3
 const beat_time = 400ms
-const key_help = "qweadzxc flap  space rest  t taunt  tab watch  u undo  ? help  esc quit"
+const key_help = "qweadzxc flap  space rest  t taunt  tab watch  u undo  m list  ? help  esc quit"
 const quit_question = "Quit, and lose your flights and crowns? [y] quits"
 
 // The number pad and the arrows fly as the letters around S do.
@@ -76,10 +77,12 @@ fn press(edit app: App, key: Key) {
     return
   }
 
+  if app.sky_list is not none { return press_in_list(edit app, key) }
   if app.is_demonstrating() { return app.stop_demonstration() }
   match key {
     :escape => if app.has_played { app.is_asking_to_quit = true } else { ui.quit() }
     :char('?') => app.is_reading_guide = true
+    :char('m') => app.open_list()
     :tab => app.watch_next()
     :char('u') | :backspace => app.undo()
     :char('v') => app.show_route()
@@ -88,6 +91,16 @@ fn press(edit app: App, key: Key) {
     :char('n') => app.change_sky(1)
     :char('p') => app.change_sky(-1)
     else => if action_for(key) is some(action) { app.play(action) }
+  }
+}
+
+fn press_in_list(edit app: App, key: Key) {
+  match key {
+    :up | :char('w') => app.move_choice(-1)
+    :down | :char('x') => app.move_choice(1)
+    :enter => app.enter_chosen_sky()
+    :escape | :char('m') => app.close_list()
+    else => {}
   }
 }
 
@@ -103,7 +116,14 @@ fn draw(edit frame: Frame, app: App) {
   rows = min(frame.rows, header_rows + space.rows + footer_rows)
   var page = dark_frame((screen_width, rows))
 
-  if app.is_reading_guide { guide.draw(edit page) } else { draw_game(edit page, app) }
+  if app.is_reading_guide {
+    guide.draw(edit page)
+  } else if app.sky_list is some(list) {
+    sky_list.draw(edit page, app, list)
+  } else {
+    draw_game(edit page, app)
+  }
+
   frame = dark_frame((frame.columns, frame.rows))
   frame.put_frame((frame.columns - screen_width) / 2, (frame.rows - rows) / 2, page)
 }

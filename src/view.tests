@@ -4,7 +4,7 @@ import ./flights { at_par, slow_rookery, thrifty_barnyard }
 import ./game { Game }
 import ./plumage
 import ./score { Score }
-import ./screen { Screen, on_terminal, text }
+import ./screen { Screen, listed_skies, on_terminal, text }
 import ./sight { can_see, look }
 import ./space { Column, Height, Spot }
 import ./levels
@@ -635,6 +635,7 @@ type Errand =
   | retry
   | next
   | previous
+  | choose(steps: u8, enters: Bool)
   | demonstrate(beats: u8, is_best: Bool)
 
 fn key_for(action: Action) -> Char {
@@ -689,6 +690,11 @@ test "whatever keys are pressed, every flight can be got back as it was, and eac
       :previous => {
         type_keys(edit app, "p")
         sky = (sky + 4) % 5
+      }
+      :choose(steps, enters) => {
+        type_keys(edit app, "m" + "x".repeat(steps))
+        press(edit app, if enters { :enter } else { :escape })
+        if enters { sky = (sky + steps) % 5 }
       }
       :demonstrate(beats, is_best) => {
         type_keys(edit app, if is_best { "b" } else { "v" })
@@ -890,4 +896,55 @@ test "with no best, b says so and changes nothing, even once she's caught" {
 
   next = each("s", "u", "r", "n", "vs")
   expect screen_after(keys + "b" + next) == screen_after(keys + next)
+}
+
+test "the line of keys names m, and all of it fits" {
+  expect screen_after("").lines()[23] == " {key_help}" and key_help.contains(" m list ")
+}
+
+test "the list says how each sky stands, and can be read with no colors" {
+  app = app_after("{at_par[0]}n{slow_rookery}rddn" + "aaassssssssssasqwssaassaattt" + "m")
+  var frame = Frame.new((80, 24))
+  draw(edit frame, app)
+  shown = on_terminal(frame, :no_color).text()
+  expect shown.contains("2 crowns and 1 star\n")
+  expect listed_skies(shown) == [
+    "1. The Barnyard ♛★ 34 turns, 9 flaps Par 34 Turn 34, crowned",
+    "2. The Rookery ♛ 51 turns, 12 flaps Par 32 Turn 2",
+    "▸ 3. The Cloudbank · Par 36 Turn 28, caught",
+    "4. Hawk Gorge · Par 50 Turn 0",
+    "5. The Crowning · Par 51 Turn 0",
+  ]
+}
+
+test "reaching the last three pars earns 3 crowns and 3 stars" {
+  shown = screen_after("nn{at_par[2]}n{at_par[3]}n{at_par[4]}m")
+  expect shown.contains("3 crowns and 3 stars")
+  expect listed_skies(shown)[2..] == [
+    "3. The Cloudbank ♛★ 36 turns, 8 flaps Par 36 Turn 36, crowned",
+    "4. Hawk Gorge ♛★ 50 turns, 13 flaps Par 50 Turn 50, crowned",
+    "▸ 5. The Crowning ♛★ 51 turns, 10 flaps Par 51 Turn 51, crowned",
+  ]
+}
+
+test "Up and Down, or w and x, choose a sky and wrap round" {
+  (up, down) = each(("w", "x"), ("W", "X"), ("\x1b[A", "\x1b[B"))
+  expect screen_after("m{down}").contains("▸ 2.") and screen_after("m{up}").contains("▸ 5.")
+  expect screen_after("m{up}{down}") == screen_after("m")
+}
+
+test "Enter goes to the chosen sky as it was left, and Esc or m goes back" {
+  expect screen_after("dsssss" + "ndd" + "mw\r") == screen_after("dsssss")
+  expect screen_after("ndd\t" + each("mw\x1b", "mwm", "m\r")) == screen_after("ndd\t")
+  expect outcome_of([each("m", "dm"), "\x1b"]) == :goes_on
+}
+
+test "no other key does anything in the list" {
+  keys = at_par[0] + "rds"
+  var others: List<Text> = ["\x7f", "\x1b[C", "\x1b[D", "\x1b[H", "\x1b[6~", "\x1bw"]
+  for key in "qeadzcstunprvby? \t0123456789".chars { others.push("{key}") }
+  for key in others {
+    expect screen_after("{keys}m{key}") == screen_after("{keys}m")
+    expect screen_after("{keys}m{key}m") == screen_after(keys)
+  }
 }
