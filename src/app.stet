@@ -3,6 +3,7 @@ import ./forecast
 import ./game { Action, Ending, Game, Refusal }
 import ./levels { Level }
 import ./logbook { Logbook }
+import ./progress { Progress }
 import ./route
 import ./score { Score }
 
@@ -20,7 +21,7 @@ pub type App {
   pub is_asking_to_quit: Bool = false,
   // The list of skies, while it's open.
   pub readonly sky_list: SkyList? = none,
-  // Whether the player has played any turn, even one that was then undone.
+  // Whether the player has played any turn, even one that was then undone, or has a save.
   pub readonly has_played: Bool = false,
   pub readonly level_index: LevelIndex = 0,
   pub readonly game: Game,
@@ -58,6 +59,31 @@ spec fn flown(start: Game, actions: [Action]) -> Game {
 }
 
 pub fn App.new() -> App { App { game: levels.all[0].start() } }
+
+// Carries on from a save, at the list of skies. Returns none if no player could have made it.
+pub fn App.restore(take saved: Progress) -> App? {
+  level_index = try LevelIndex.of(saved.level_index)
+  if saved.logbooks.size != levels.all.size { return none }
+  for index, logbook in saved.logbooks {
+    if not logbook.is_possible(levels.all[index].start()) { return none }
+  }
+
+  game = replay(levels.all[level_index].start(), saved.logbooks[level_index].flight)
+  var app = App {
+    is_reading_guide: false,
+    has_played: true,
+    level_index,
+    game,
+    logbooks: saved.logbooks,
+  }
+
+  app.open_list()
+  app
+}
+
+pub fn App.progress(self) -> Progress {
+  Progress { level_index: @level_index, logbooks: @logbooks }
+}
 
 pub fn App.level(self) -> Level { levels.all[@level_index] }
 

@@ -1,6 +1,7 @@
 // What the player has flown in one sky. Nothing in a game is random, so a flight's actions are
 // enough to bring it back.
-import ./game { Action }
+import bytes { Bytes }
+import ./game { Action, Game }
 import ./score { Score }
 
 pub type Logbook {
@@ -11,6 +12,8 @@ pub type Logbook {
   // The best of the winning flights, even if it has since been undone.
   pub readonly best: List<Action>? = none,
 }
+
+pub Logbook is Bytes
 
 pub fn Logbook.new() -> Logbook { Logbook {} }
 
@@ -37,4 +40,26 @@ pub fn Logbook.record_win(edit self) -> Bool {
   if @best_score() is some(standing) and not Score(@flight).beats(standing) { return false }
   @best = @flight
   true
+}
+
+// Whether all of these flights can be flown from `start`, and the best wins.
+pub fn Logbook.is_possible(self, start: Game) -> Bool {
+  outcome(start, @flight) is not none
+    and @given_up.all(flight => outcome(start, flight) is not none)
+    and if @best is some(best) {
+      outcome(start, best) is some(end) and end.ending == :crowned
+    } else {
+      true
+    }
+}
+
+// Returns the game after these actions, or none if one of them is refused.
+fn outcome(start: Game, actions: [Action]) -> Game? {
+  var now = copy start
+  for action in actions {
+    if now.refusal(action) is not none { return none }
+    now.play(action)
+  }
+
+  now
 }

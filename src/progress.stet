@@ -1,0 +1,26 @@
+// What a save holds, and its bytes: a heading, the progress, and a checksum of both.
+import bytes { Bytes }
+import crc
+import ./logbook { Logbook }
+
+pub const heading = "The Wren Goes Higher: a save\n"
+const checksum_size = 4
+
+// Flights are saved as their moves, so a change to a map or a rule of flight can spoil old saves.
+pub data Progress { level_index: Size, logbooks: List<Logbook> }
+
+Progress is Bytes { is_saved = true }
+
+pub fn encode(progress: Progress) -> List<u8> {
+  var saved = concat([heading, bytes.encode(progress)])
+  saved.put_be32(crc.crc32(0, saved))
+  saved
+}
+
+// Returns none if the bytes are damaged.
+pub fn decode(saved: [u8]) -> Progress? {
+  end = saved.size - checksum_size
+  checksum = try saved.be32(end)
+  if checksum != crc.crc32(0, saved[..end]) { return none }
+  bytes.try_decode<Progress>(try saved[..end].strip_prefix(heading))
+}
