@@ -1,10 +1,12 @@
 // What the player is doing. This module knows nothing about the screen.
+import io
 import ./forecast
 import ./game { Action, Ending, Game, Refusal }
 import ./levels { Level }
 import ./logbook { Logbook }
 import ./progress { Progress }
 import ./route
+import ./save_file
 import ./score { Score }
 
 pub type LevelIndex = Int where 0 <= it < levels.all.size
@@ -38,6 +40,12 @@ pub type App {
   pub readonly is_new_best: Bool = false,
   // Counts the frames of the animation, which doesn't affect the game.
   pub readonly beat: Size = 0,
+  // With no path, nothing is saved.
+  pub readonly save_path: Path?,
+  // Whether the progress has changed since the last try at saving it.
+  pub readonly has_changes: Bool = false,
+  // Why that try failed.
+  pub readonly save_failure: io.Error? = none,
 }
   claim @logbooks.size == levels.all.size
 
@@ -58,10 +66,12 @@ spec fn flown(start: Game, actions: [Action]) -> Game {
   forecast.after(flown(start, actions[..actions.size - 1]), last)
 }
 
-pub fn App.new() -> App { App { game: levels.all[0].start() } }
+pub fn App.new(take save_path: Path? = none) -> App {
+  App { game: levels.all[0].start(), save_path }
+}
 
 // Carries on from a save, at the list of skies. Returns none if no player could have made it.
-pub fn App.restore(take saved: Progress) -> App? {
+pub fn App.restore(take saved: Progress, take save_path: Path) -> App? {
   level_index = try LevelIndex.of(saved.level_index)
   if saved.logbooks.size != levels.all.size { return none }
   for index, logbook in saved.logbooks {
@@ -75,6 +85,7 @@ pub fn App.restore(take saved: Progress) -> App? {
     level_index,
     game,
     logbooks: saved.logbooks,
+    save_path,
   }
 
   app.open_list()
@@ -83,6 +94,24 @@ pub fn App.restore(take saved: Progress) -> App? {
 
 pub fn App.progress(self) -> Progress {
   Progress { level_index: @level_index, logbooks: @logbooks }
+}
+
+// Writes the progress, unless the save already holds it.
+pub fn App.save(edit self) {
+  if @save_path is some(path) and not @is_saved() {
+    @save_failure = none
+    save_file.store(path, @progress()) catch e { @save_failure = e }
+  }
+
+  @has_changes = false
+}
+
+pub fn App.is_saved(self) -> Bool {
+  @save_path is not none and not @has_changes and @save_failure is none
+}
+
+pub fn App.has_something_to_lose(self) -> Bool {
+  if @save_path is none { @has_played } else { not @is_saved() }
 }
 
 pub fn App.level(self) -> Level { levels.all[@level_index] }
@@ -123,6 +152,7 @@ fn replay(start: Game, actions: [Action]) -> Game {
 fn App.resume(edit self, index: LevelIndex, take logbook: Logbook) {
   proved require @has_played or is_blank(logbook)
 
+  if index != @level_index or logbook != @logbooks[index] { @has_changes = true }
   @game = replay(levels.all[index].start(), logbook.flight)
   @level_index = index
   @logbooks[index] = logbook
@@ -229,6 +259,7 @@ pub fn App.play(edit self, action: Action) {
 
   @logbooks[@level_index].record(action)
   @has_played = true
+  @has_changes = true
   @game.play(action)
   if @game.ending == :crowned { @is_new_best = @logbooks[@level_index].record_win() }
 }

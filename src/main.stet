@@ -1,16 +1,23 @@
-// wren
+// wren [--save FILE | --no-save]
 //
 // Runs the game on the terminal until the player quits.
 import cli
 import io
 import screen_io { ScreenIo }
+import settings
 import terminal
 import extra/term_ui as ui
 import ./app { App }
+import ./save_file { Unusable }
 import ./view
 
 // The Wren Goes Higher: climb the sky by hopping from bird to bird.
-data Options is cli.Cli {}
+data Options {
+  save: cli.File?,  // keep flights and bests in this file, and not in ~/.wren-save
+  no_save: Bool,    // read and write no save
+} where save is none or not no_save, "--save and --no-save can't be given together"
+
+Options is cli.Cli
 
 // How long the program has to finish after a signal such as SIGTERM.
 const time_to_stop = 5s
@@ -30,9 +37,7 @@ fn run_on_screen(edit app: App) -> ui.Ending {
   ending
 }
 
-fn main() -> u8 {
-  _ = cli.read<Options>("wren") catch e { return cli.report(e) }
-  var app = App.new()
+fn play(edit app: App) -> u8 {
   ending = run_on_screen(edit app) catch e {
     return io.report(1, "wren: can't use the terminal: {e}")
   }
@@ -40,5 +45,31 @@ fn main() -> u8 {
   match ending {
     :quit => 0
     :interrupted => 130  // as a shell reports Ctrl-C
+  }
+}
+
+fn play_with_save(chosen: cli.File?) -> u8 {
+  path = chosen?.path() else settings.path("HOME/.wren-save") else fail Unusable.no_home
+  var app = match save_file.load(path) {
+    some(saved) => App.restore(saved, path) else fail Unusable.damaged(path)
+    none => App.new(path)
+  }
+
+  exit_code = play(edit app)
+
+  // Ctrl-C or a signal can end the game before the view has saved.
+  app.save()
+  exit_code
+}
+
+fn main() -> u8 {
+  options = cli.read<Options>("wren") catch e { return cli.report(e) }
+  if options.no_save {
+    var app = App.new()
+    return play(edit app)
+  }
+
+  play_with_save(options.save) catch e {
+    io.report(1, "wren: {e}. To play without a save, use --no-save")
   }
 }

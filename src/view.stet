@@ -18,6 +18,10 @@ const min_rows = 24
 const header_rows = 1
 const footer_rows = 3
 const beat_time = 400ms
+
+// Keys that come in a burst share one write. This has to stay well under a second.
+const save_delay = 200ms
+
 const key_help = "qweadzxc flap  space rest  t taunt  tab watch  u undo  m list  ? help  esc quit"
 const quit_question = "Quit, and lose your flights and crowns? [y] quits"
 
@@ -48,6 +52,9 @@ pub fn show(edit app: App) {
   ui.intercept_keys(event => {
     :key(key, mods) = event else return false
     if mods is not :plain {
+      // No timer runs while the game is suspended, and it may be killed meanwhile.
+      if event is :key(:char('z'), :ctrl) { app.save() }
+
       // It's passed on, so that Ctrl-C and Ctrl-Z still work.
       app.is_asking_to_quit = false
       return false
@@ -58,12 +65,20 @@ pub fn show(edit app: App) {
   })
 
   if ui.every("beat", beat_time) { app.tick() }
+  if app.has_changes and ui.every("save", save_delay) { app.save() }
   ui.canvas((edit frame) => draw(edit frame, app))
 }
 
 fn press(edit app: App, key: Key) {
+  spec is_confirmed = (old app).is_asking_to_quit and key == :char('y')
+
+  // It quits unasked only if there's no flight to lose, or the save is up to date.
   claim before ui.quit() {
-    not (old app).has_played or ((old app).is_asking_to_quit and key == :char('y'))
+    is_confirmed or not (old app).has_played or (old app).save_path is not none
+  }
+
+  claim if ui.quit called and not is_confirmed and (old app).save_path is not none {
+    app.is_saved()
   }
 
   if app.is_reading_guide {
@@ -80,7 +95,10 @@ fn press(edit app: App, key: Key) {
   if app.sky_list is not none { return press_in_list(edit app, key) }
   if app.is_demonstrating() { return app.stop_demonstration() }
   match key {
-    :escape => if app.has_played { app.is_asking_to_quit = true } else { ui.quit() }
+    :escape => {
+      app.save()
+      if app.has_something_to_lose() { app.is_asking_to_quit = true } else { ui.quit() }
+    }
     :char('?') => app.is_reading_guide = true
     :char('m') => app.open_list()
     :tab => app.watch_next()

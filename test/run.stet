@@ -1,6 +1,7 @@
 // Types into the built program, PROGRAM, on a terminal of its own, and checks what it draws.
 //
-// It wins the first sky and quits. Whole screens are tested in src/view.tests.
+// It wins the first sky, quits, and finds the win in the next run. Whole screens are tested in
+// src/view.tests.
 import exec
 import net
 import settings
@@ -15,8 +16,14 @@ fn wait_for(terminal: net.Conn, edit screen: tui.Pane, text: Str) {
   }
 }
 
-fn main() {
-  program = settings.program("PROGRAM") else panic("PROGRAM isn't set")
+fn press(terminal: net.Conn, edit screen: tui.Pane, keys: Str, expected: Str) {
+  terminal.add(keys.bytes) catch _ { panic("it didn't take the keys") }
+  wait_for(terminal, edit screen, expected)
+}
+
+// Starts the game with its save in the working folder, calls `play`, and quits by Esc.
+fn sitting(play: fn(net.Conn, edit tui.Pane)) {
+  program = settings.text("PROGRAM") else panic("PROGRAM isn't set")
   options = exec.Start {
     input: :terminal,
     output: :terminal,
@@ -25,22 +32,28 @@ fn main() {
     input_permit: exec.any_input(),
   }
 
-  // To pass arguments, write "{program} ARG" in place of `program`.
-  :started(child) = exec.start(program, options) else panic("it didn't start")
+  :started(child) = exec.start("{program} --save save", options) else panic("it didn't start")
   terminal = Exec.stream(child, :input) else panic("it has no terminal")
   var screen = tui.Pane.new(80, 24, 0)
-  wait_for(terminal, edit screen, "Press any key")
-  terminal.add("\r".bytes)
-  wait_for(terminal, edit screen, "◆◆◆")
-  terminal.add("dsssssssssssssssdsssssswwssssssss".bytes)
-  wait_for(terminal, edit screen, "Flutter now!")
-  terminal.add("w".bytes)
-  wait_for(terminal, edit screen, "THE WREN GOES HIGHER")
+  play(terminal, edit screen)
   terminal.add("\x1b".bytes)
-  wait_for(terminal, edit screen, "[y] quits")
-  terminal.add("y".bytes)
 
   // Read to the end, since it can't end while the terminal's buffer is full.
   while tasks.limit_waits(10s, () => terminal.next()) is not none {}
   if not exec.wait_for_end(child) is :exited(0) { panic("it didn't end cleanly") }
+}
+
+fn main() {
+  sitting((terminal, edit screen) => {
+    wait_for(terminal, edit screen, "Press any key")
+    press(terminal, edit screen, "\r", "◆◆◆")
+    press(terminal, edit screen, "dsssssssssssssssdsssssswwssssssss", "Flutter now!")
+    press(terminal, edit screen, "w", "THE WREN GOES HIGHER")
+  })
+
+  sitting((terminal, edit screen) => {
+    wait_for(terminal, edit screen, "1 crown and 1 star")
+    press(terminal, edit screen, "\r", "Best 34 turns, 5 flaps")
+    wait_for(terminal, edit screen, "m list  ? help  esc quit")
+  })
 }

@@ -1,0 +1,237 @@
+// These tests run the real main on a simulated machine, with a disk and a terminal for each copy.
+import extra/tui
+import server/scenarios {
+  HostProcess, main_host, read_file_bytes, run_command, start_command, wait, write_file,
+}
+import ./flights { at_par, slow_rookery, thrifty_barnyard }
+import ./main
+import ./screen { listed_skies }
+
+const home_save = "home/.wren-save"
+const escape = "\x1b"
+const question = "Quit, and lose your flights and crowns? [y] quits"
+
+fn at_home(scene: fn()) {
+  scenarios.run(
+    main.main,
+    autostart: false,
+    settings: ["HOME=home"],
+    files: [("home/other", "")],
+    scene,
+  )
+}
+
+fn shown(game: HostProcess) -> Text {
+  var pane = tui.Pane.new(80, 24, 0)
+  _ = pane.push(game.terminal_output().bytes)
+  pane.frame(0).text()
+}
+
+// Types the keys, and returns the screen before there's been time for a save.
+fn press(game: HostProcess, keys: Str) -> Text {
+  game.type_text(keys)
+  wait(80ms)
+  shown(game)
+}
+
+fn launch(arguments: Str = "") -> HostProcess {
+  game = start_command(arguments, has_terminal: true)
+  wait(100ms)
+  game
+}
+
+// Starts the game with no save, and closes the guide.
+fn begin(arguments: Str = "") -> HostProcess {
+  game = launch(arguments)
+  expect shown(game).contains("Press any key to fly.")
+  _ = press(game, "\r")
+  game
+}
+
+fn quit(game: HostProcess) {
+  _ = press(game, escape)
+  expect game.wait_for_exit(100ms) == 0
+}
+
+fn restart_after(game: HostProcess, keys: Str) -> HostProcess {
+  _ = press(game, keys)
+  quit(game)
+  launch()
+}
+
+fn barnyard_row(arguments: Str = "") -> Text { listed_skies(shown(launch(arguments)))[0] }
+
+fn files() -> Map<Text, List<u8>> { main_host().edit_disk(disk => copy disk.files) }
+
+test "a restart opens on the list, and brings back each flight with its undo" with scenarios {
+  at_home(() => {
+    game = restart_after(begin(), "dsssss" + "r" + "ss" + "n" + "dd")
+    expect shown(game).contains("0 crowns")
+    expect listed_skies(shown(game))[..2]
+      == ["1. The Barnyard · Par 34 Turn 2", "▸ 2. The Rookery · Par 32 Turn 2"]
+
+    header = press(game, "\r").lines()[0].words().list().join(" ")
+    expect header == "Wingbeats ◆◆◇◇ 2. The Rookery ♛ at 25 Turn 2"
+    back = press(game, "puuu")
+    expect ["The Barnyard", "Turn 6\n", "[space] pigeon"].all(text => back.contains(text))
+  })
+}
+
+test "a best outlasts a worse win, undo, a retry and a restart" with scenarios {
+  at_home(() => {
+    game = restart_after(begin(), "n{slow_rookery}r{at_par[1]}r{slow_rookery}ur")
+    expect listed_skies(shown(game))[1] == "▸ 2. The Rookery ♛★ 32 turns, 8 flaps Par 32 Turn 0"
+  })
+}
+
+test "after a restart, b plays the earlier of two flights that tied" with scenarios {
+  at_home(() => {
+    game = restart_after(begin(), "{at_par[0]}rxau{thrifty_barnyard}uq")
+    _ = press(game, "\rb")
+    wait(15s)
+
+    // The last flap was straight up, so she's over the thermal, in column 9.
+    screen = shown(game)
+    top = screen.lines().first_where(line => line.starts_with("18")) else panic("18 is out of view")
+    expect screen.contains("your own best") and top.char_list()[30..33] == ['\\', '♛', '/']
+  })
+}
+
+test "a demonstration that has played to the crown isn't saved" with scenarios {
+  at_home(() => {
+    first = begin()
+    refused = press(first, "dsssss" + "b")
+    expect refused.contains("No win here yet.") and refused.contains("Turn 6\n")
+    _ = press(first, "v")
+    wait(15s)
+    expect shown(first).contains("\\♛/")
+    first.type_text("\x03")
+    expect first.wait_for_exit(1s) == 130
+
+    game = launch()
+    list = shown(game)
+    expect listed_skies(list)[0] == "▸ 1. The Barnyard · Par 34 Turn 6"
+    expect press(game, "dt") == list and press(game, "\x1b[A").contains("▸ 5. The Crowning")
+    back = press(game, escape)
+    expect ["Wingbeats", "The Barnyard", "Turn 6\n"].all(text => back.contains(text))
+  })
+}
+
+test "Ctrl-C, a signal, or Ctrl-Z and then a kill loses not even the last key" with scenarios {
+  way = each("Ctrl-C", "SIGTERM", "SIGHUP", "Ctrl-Z")
+  at_home(() => {
+    game = begin()
+    _ = press(game, "dsssss")
+    match way {
+      "Ctrl-C" => game.type_text("\x03")
+      "SIGTERM" => game.signal(:term)
+      "SIGHUP" => game.signal(:hup)
+      else => {
+        _ = press(game, "\x1a")
+        game.signal(:kill)
+      }
+    }
+
+    expect game.wait_for_exit(1s) is not none and barnyard_row().ends_with("Turn 6")
+  })
+}
+
+test "each kind of change is saved within a second" with scenarios {
+  (key, row) = each(
+    ("s", "▸ 1. The Barnyard · Par 34 Turn 7"),
+    ("u", "▸ 1. The Barnyard · Par 34 Turn 5"),
+    ("r", "▸ 1. The Barnyard · Par 34 Turn 0"),
+    ("n", "1. The Barnyard · Par 34 Turn 6"),
+    ("mx\r", "1. The Barnyard · Par 34 Turn 6"),
+  )
+
+  at_home(() => {
+    game = restart_after(begin(), "dsssss")
+    game.type_text("\r{key}")
+    wait(1s)
+    game.signal(:kill)
+    expect barnyard_row() == row
+  })
+}
+
+test "keys that keep coming don't put off the save" with scenarios {
+  at_home(() => {
+    game = begin()
+    for _ in 0..40 {
+      game.type_text("s")
+      wait(50ms)
+    }
+
+    game.signal(:kill)
+    expect barnyard_row().words().last()?.to_int() is some(turn) and 20 <= turn <= 40
+  })
+}
+
+test "--save uses its own file, and --no-save uses none" with scenarios {
+  at_home(() => {
+    write_file(home_save, "hello")
+    before = files()
+    unsaved = begin("--no-save")
+    _ = press(unsaved, "ds")
+    wait(2s)
+    expect press(unsaved, escape).contains(question)
+    unsaved.type_text("y")
+    expect unsaved.wait_for_exit(1s) == 0 and files() == before
+
+    game = begin("--save mine")
+    _ = press(game, "ds")
+    quit(game)
+    expect barnyard_row("--save mine").ends_with("Turn 2")
+    expect read_file_bytes(home_save) == "hello".bytes
+  })
+}
+
+test "giving both --save and --no-save is an error" with scenarios {
+  at_home(() => {
+    both = run_command("--save mine --no-save")
+    expect both.exit_code == 2 and both.stderr.contains("together") and files().size == 1
+  })
+}
+
+test "there's no save until something changes" with scenarios {
+  at_home(() => {
+    game = restart_after(begin(), "xbvsm\r")
+    expect shown(game).contains("Press any key") and read_file_bytes(home_save) is none
+  })
+}
+
+fn check_refused(arguments: Str, reason: Str) {
+  before = files()
+  game = launch(arguments)
+  expect game.wait_for_exit(1s) == 1 and files() == before
+  output = game.stdout() + game.stderr()
+  expect output.lines() is [line] and line.contains(reason) and line.contains("--no-save")
+}
+
+test "a file that's damaged, unreadable or not a save is refused, and left alone" with scenarios {
+  at_home(() => {
+    game = begin()
+    _ = press(game, at_par[0])
+    quit(game)
+    real = read_file_bytes(home_save) else panic("nothing was saved")
+    var changed = copy real
+    changed[real.size / 2] ^= 1
+    for (contents, reason) in [
+      ("hello".bytes, "is not a save"),
+      ("".bytes, "is not a save"),
+      (real[..real.size / 2], "is damaged"),
+      (changed[..], "is damaged"),
+    ] {
+      write_file("bad", contents)
+      check_refused("--save bad", reason)
+    }
+
+    check_refused("--save home", "can't read")
+    main_host().edit_disk(disk => disk.denied = [home_save])
+    check_refused("", "can't read")
+  })
+}
+
+test "with no home folder, it won't start" with scenarios {
+  scenarios.run(main.main, autostart: false, () => check_refused("", "no folder"))
+}
