@@ -50,6 +50,7 @@ fn play(edit app: App) -> u8 {
 
 fn play_with_save(chosen: cli.File?) -> u8 {
   path = chosen?.path() else settings.path("HOME/.wren-save") else fail Unusable.no_home
+  _lock = save_file.lock(path)
   var app = match save_file.load(path) {
     some(saved) => App.restore(saved, path) else fail Unusable.damaged(path)
     none => App.new(path)

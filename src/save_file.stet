@@ -4,15 +4,40 @@ import io
 import ./progress { Progress }
 
 // Why the game won't start.
-pub type Unusable = no_home | unreadable(io.Error) | not_a_save(Path) | damaged(Path)
+pub type Unusable =
+  | no_home
+  | no_folder(Path)
+  | in_use(Path)
+  | cannot_lock(io.Error)
+  | unreadable(io.Error)
+  | not_a_save(Path)
+  | damaged(Path)
 
 pub Unusable is Shown {
   fn text(self) -> LogLine {
     match self {
       :no_home => "there's no folder for the save, since HOME isn't set"
+      :no_folder(path) => "there's no folder for the save {path}"
+      :in_use(path) => "another running copy is using the save {path}"
+      :cannot_lock(cause) => "can't lock the save: {cause}"
       :unreadable(cause) => "can't read the save: {cause}"
       :not_a_save(path) => "{path} is not a save"
       :damaged(path) => "the save {path} is damaged"
+    }
+  }
+}
+
+// Keeps other copies of the game out until the result is dropped, or this copy ends in any way.
+pub fn lock(path: Path) -> io.Lock {
+  // A file that isn't ours gets no lock beside it. What's read here may be stale once we have one.
+  _ = load(path)
+
+  // Each write replaces the save's file, so the lock is on another, which links to the save share.
+  io.lock("{file_details.resolve_link(path)}.lock", wait: 0s) catch cause {
+    fail match cause.reason {
+      :busy => Unusable.in_use(path)
+      :missing | :not_folder => Unusable.no_folder(path)
+      else => Unusable.cannot_lock(cause)
     }
   }
 }

@@ -1,4 +1,5 @@
 // These tests run the real main on a simulated machine, with a disk and a terminal for each copy.
+import file_details
 import extra/tui
 import server/scenarios {
   HostProcess, main_host, read_file_bytes, run_command, start_command, wait, write_file,
@@ -232,6 +233,54 @@ test "a file that's damaged, unreadable or not a save is refused, and left alone
   })
 }
 
-test "with no home folder, it won't start" with scenarios {
-  scenarios.run(main.main, autostart: false, () => check_refused("", "no folder"))
+test "with no folder for the save, it won't start" with scenarios {
+  (setting, arguments) = each(
+    ("OTHER=1", ""),
+    ("HOME=", ""),
+    ("HOME=gone", ""),
+    ("HOME=.", "--save gone/save"),
+    ("HOME=.", "--save file/save"),
+  )
+
+  scenarios.run(main.main, autostart: false, settings: [setting], files: [("file", "")], () => {
+    check_refused(arguments, "no folder")
+  })
+}
+
+test "a second copy is kept out until the first has been killed" with scenarios {
+  at_home(() => {
+    first = begin()
+    check_refused("", "another running copy")
+    _ = press(first, "dsssss")
+    wait(2s)
+    main_host().run_function(() => file_details.make_symlink("home/.wren-save", "link") catch _ {
+      panic("the link wasn't made")
+    })
+
+    for arguments in ["", "--save ./home/../{home_save}", "--save link"] {
+      check_refused(arguments, "another running copy")
+    }
+
+    third = begin("--no-save")
+    _ = press(third, "s")
+    expect press(third, escape).contains(question)
+    quit(begin("--save home/another"))
+
+    first.signal(:kill)
+    expect barnyard_row().ends_with("Turn 6")
+  })
+}
+
+test "of three copies that start at once, just one plays" with scenarios {
+  at_home(() => {
+    games = simulate(only: [], () => {
+      started = List.filled_by(3, _ => start_command("", has_terminal: true))
+
+      // The simulation can hold a copy up for seconds.
+      wait(60s)
+      started
+    })
+
+    expect games.filter_map(game => game.exit_code()) == [1, 1]
+  })
 }
