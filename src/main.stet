@@ -60,6 +60,7 @@ fn play_with_save(chosen: cli.File?) -> u8 {
 
   // Ctrl-C or a signal can end the game before the view has saved.
   app.save()
+  if app.save_failure is some(cause) { Log.line("wren: not saved: {cause}") }
   exit_code
 }
 

@@ -2,7 +2,8 @@
 import file_details
 import extra/tui
 import server/scenarios {
-  HostProcess, main_host, read_file_bytes, run_command, start_command, wait, write_file,
+  HostProcess, main_host, read_file_bytes, run_command, set_disk_fault, start_command, wait,
+  write_file,
 }
 import ./flights { at_par, slow_rookery, thrifty_barnyard }
 import ./main
@@ -282,5 +283,92 @@ test "of three copies that start at once, just one plays" with scenarios {
     })
 
     expect games.filter_map(game => game.exit_code()) == [1, 1]
+  })
+}
+
+// Types the keys, and returns the top line once there's been time for a save.
+fn top_line_after(game: HostProcess, keys: Str) -> Text {
+  game.type_text(keys)
+  wait(500ms)
+  shown(game).lines()[0].words().list().join(" ")
+}
+
+test "while writes fail the game says so and plays on, and Esc asks" with scenarios {
+  at_home(() => {
+    game = begin()
+    expect top_line_after(game, "ds").ends_with("Turn 2")
+    set_disk_fault(each(:full, :error))
+    expect top_line_after(game, "s").ends_with("Turn 3 Not saved")
+    expect press(game, escape).contains(question)
+    expect top_line_after(game, "w").ends_with("Turn 3 Not saved")
+    expect not shown(game).contains(question)
+
+    set_disk_fault(:ok)
+    expect top_line_after(game, "s").ends_with("Turn 4")
+    quit(game)
+    expect barnyard_row().ends_with("Turn 4")
+  })
+}
+
+// Saves turn 2 of the barnyard, and then fails to save turn 3.
+fn with_full_disk() -> HostProcess {
+  game = begin()
+  _ = top_line_after(game, "ds")
+  set_disk_fault(:full)
+  _ = top_line_after(game, "s")
+  game
+}
+
+test "Esc and Ctrl-C try a failed write again" with scenarios {
+  (key, exit_code) = each((escape, 0), ("\x03", 130))
+  at_home(() => {
+    game = with_full_disk()
+    set_disk_fault(:ok)
+    game.type_text(key)
+    expect game.wait_for_exit(1s) == exit_code and barnyard_row().ends_with("Turn 3")
+  })
+}
+
+test "quitting unsaved says why, and leaves the last good save" with scenarios {
+  at_home(() => {
+    game = with_full_disk()
+    _ = press(game, escape)
+    game.type_text("y")
+    expect game.wait_for_exit(1s) == 0 and game.stderr().contains("wren: not saved: ")
+    set_disk_fault(:ok)
+    expect barnyard_row().ends_with("Turn 2")
+  })
+}
+
+test "Not saved shows over the list, the guide and a window that's too small" with scenarios {
+  at_home(() => {
+    game = with_full_disk()
+    for keys in ["m", "m?", "sv"] { expect top_line_after(game, keys).ends_with(" Not saved") }
+    game.resize(40, 24)
+    expect top_line_after(game, "s").starts_with("Not saved.")
+  })
+}
+
+test "whatever goes wrong with the disk or the power, the save is a whole one" with scenarios {
+  at_home(() => {
+    first = begin()
+    _ = press(first, at_par[0] + "r")
+    quit(first)
+    is_saved = simulate(() => {
+      game = launch()
+      for keys in ["\rd", "s", escape] {
+        if game.exit_code() is none { game.type_text(keys) }
+        wait(1s)
+      }
+
+      has_quit = game.exit_code() == 0
+      game.signal(:kill)
+      has_quit
+    })
+
+    scenarios.power_loss()
+    (standing, turn) = barnyard_row().cut_last(' ')
+    expect standing == "▸ 1. The Barnyard ♛★ 34 turns, 9 flaps Par 34 Turn"
+    expect turn == "2" or (not is_saved and (turn == "0" or turn == "1"))
   })
 }

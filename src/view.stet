@@ -23,6 +23,8 @@ const beat_time = 400ms
 const save_delay = 200ms
 
 const key_help = "qweadzxc flap  space rest  t taunt  tab watch  u undo  m list  ? help  esc quit"
+const not_saved = "Not saved"
+const not_saved_column = screen_width - not_saved.size
 const quit_question = "Quit, and lose your flights and crowns? [y] quits"
 
 // The number pad and the arrows fly as the letters around S do.
@@ -126,7 +128,8 @@ fn press_in_list(edit app: App, key: Key) {
 fn draw(edit frame: Frame, app: App) {
   if frame.columns < screen_width or frame.rows < min_rows {
     if app.is_asking_to_quit { return draw_cramped_question(edit frame) }
-    frame.put(0, 0, "The sky needs {screen_width} by {min_rows}.", Style {})
+    warning: Text = if app.save_failure is none { "" } else { "{not_saved}. " }
+    frame.put(0, 0, "{warning}The sky needs {screen_width} by {min_rows}.", Style {})
     frame.put(0, 1, "Enlarge the window.", Style {})
     return
   }
@@ -140,6 +143,10 @@ fn draw(edit frame: Frame, app: App) {
     sky_list.draw(edit page, app, list)
   } else {
     draw_game(edit page, app)
+  }
+
+  if app.save_failure is not none {
+    page.put(not_saved_column, 0, not_saved, on_ink(scenery.alarm))
   }
 
   frame = dark_frame((frame.columns, frame.rows))
@@ -194,7 +201,8 @@ fn draw_header(edit page: Frame, app: App) {
   page.put(1, 0, "Wingbeats {wingbeats}", Style { color: gold, background: ink, bold: true })
   page.put(20, 0, "{app.level_index + 1}. {app.level().name}", on_ink(pale))
   page.put(44, 0, "♛ at {app.game.sky.summit + 1}", on_ink(gold))
-  page.put(picture.width + 1, 0, "Turn {app.turn()}", on_ink(muted))
+  turn = "Turn {app.turn()}"
+  page.put(min(picture.width + 1, not_saved_column - 1 - turn.size), 0, turn, on_ink(muted))
 }
 
 fn status_of(app: App) -> Advice {
