@@ -24,8 +24,9 @@ const keys = """
   a   d   (the arrows and the number            u  r   undo, retry
   z x c   pad work too)                         n  p   next or previous sky
   space   rest, or fall if you're in the air    v      watch a way to win
-  t       taunt, so that hawks can see you      ? esc  help, quit (y confirms)
-  Undo takes back a retry too, and each sky keeps its flight until you quit.
+  t       taunt, so that hawks can see you      b      watch your best win
+  ? esc   help, quit (y confirms if unsaved)    m      list the skies
+  Undo takes back a retry too. Each sky's flight and best are saved as you play.
   """
 
 fn rules() -> Text {
@@ -34,6 +35,7 @@ fn rules() -> Text {
     Flap onto a bird, or be where it arrives, and you're hidden on its back.
     Its suspicion ● grows by 1 a turn, or {taunt_suspicion} if you taunt. At full, you drop.
     Rest brings back a wingbeat ◆, but not in the thin air from height {thin_air} up.
+    Win a sky for its crown, and win it in par turns or fewer for its star.
     """
 }
 
@@ -43,18 +45,18 @@ fn put_lines(edit page: Frame, first_row: Int, text: Str) {
 
 pub fn draw(edit page: Frame) {
   page.put(18, 0, " ♛  T H E   W R E N   G O E S   H I G H E R ", badge(gold))
-  put_lines(edit page, 2, story)
+  put_lines(edit page, 1, story)
   for index, species in Species.all {
     color = plumage.color(species)
-    page.put(3, 5 + index, plumage.glyphs(Bird(species, Spot { x: 0, y: 0 }), false), badge(color))
+    page.put(3, 4 + index, plumage.glyphs(Bird(species, Spot { x: 0, y: 0 }), false), badge(color))
     page.append(" {plumage.title(species).pad_end(7)}", on_ink(color))
     page.append(habit(species), on_ink(pale))
   }
 
-  page.put(3, 9, "^w^", badge(gold))
+  page.put(3, 8, "^w^", badge(gold))
   page.append(" Wren   ", on_ink(gold))
   page.append("is you. In the open, a diving hawk can catch you.", on_ink(pale))
-  put_lines(edit page, 11, rules())
+  put_lines(edit page, 10, rules())
   put_lines(edit page, 16, keys)
   page.put(29, 23, "Press any key to fly.", on_ink(muted))
 }

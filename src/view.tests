@@ -104,10 +104,11 @@ test "the key that closes the guide takes no turn" {
   expect screen_after("d?w") == screen_after("d")
 }
 
-test "the guide tells of undoing a retry, of each sky's flight, and of quitting" {
+test "the guide tells of undoing a retry, of saving, of bests and par, and of quitting" {
   page = screen_after("?")
-  expect page.contains("Undo takes back a retry") and page.contains("flight until you quit.")
-  expect page.contains("quit (y confirms)") and page.contains("Press any key to fly.")
+  expect page.contains("Undo takes back a retry") and page.contains("saved as you play.")
+  expect shows_all(page, ["b      watch your best win", "m      list the skies", "for its star."])
+  expect page.contains("quit (y confirms if unsaved)") and page.contains("Press any key to fly.")
 }
 
 test "Caps Lock changes nothing" { expect screen_after("DW") == screen_after("dw") }
