@@ -3,7 +3,7 @@ import io
 import ./forecast
 import ./game { Action, Ending, Game, Refusal }
 import ./levels { Level }
-import ./logbook { Logbook }
+import ./logbook { Logbook, flown, is_sound }
 import ./progress { Progress }
 import ./route
 import ./save_file
@@ -57,21 +57,64 @@ pub type App {
     identical(@game, flown(start, @logbooks[@level_index].flight))
   }
 
-spec fn is_blank(logbook: Logbook) -> Bool {
-  logbook.flight.size == 0 and logbook.given_up.size == 0
+  // No flight has a refused move in it, and each best wins its own sky.
+  claim every index, logbook in @logbooks {
+    if levels.all[index].start() returns start { is_sound(start, logbook) }
+  }
+
+  // Nothing worsens or removes a best, and only a move of the player's changes one.
+  claim every pub method {
+    every index, before in old @logbooks {
+      if before.best is some(was) {
+        @logbooks[index].best is some(now) and not is_better(was, now)
+      }
+    }
+  }
+
+  claim every pub method except [play] {
+    every index, before in old @logbooks { @logbooks[index].best == before.best }
+  }
+
+  // Every change is noted, and only a try at saving clears that or a failure.
+  claim every pub method except [save] {
+    identical(@save_path, old @save_path)
+      and @save_failure == old @save_failure
+      and if old @has_changes or @logbooks != old @logbooks or @level_index != old @level_index {
+        @has_changes
+      }
+  }
+
+spec fn flaps_in(flight: [Action]) -> Int { flight.count(action => action is :flap(_)) }
+
+spec fn is_better(flight: [Action], other: [Action]) -> Bool {
+  if flight.size == other.size {
+    flaps_in(flight) < flaps_in(other)
+  } else {
+    flight.size < other.size
+  }
 }
 
-spec fn flown(start: Game, actions: [Action]) -> Game {
-  last = actions.last() else return start
-  forecast.after(flown(start, actions[..actions.size - 1]), last)
+spec fn is_blank(logbook: Logbook) -> Bool {
+  logbook.flight.size == 0 and logbook.given_up.size == 0
 }
 
 pub fn App.new(take save_path: Path? = none) -> App {
   App { game: levels.all[0].start(), save_path }
 }
 
+spec fn is_genuine(saved: Progress) -> Bool {
+  saved.level_index < levels.all.size
+    and saved.logbooks.size == levels.all.size
+    and every index, logbook in saved.logbooks {
+      if levels.all[index].start() returns start { is_sound(start, logbook) }
+    }
+}
+
 // Carries on from a save, at the list of skies. Returns none if no player could have made it.
 pub fn App.restore(take saved: Progress, take save_path: Path) -> App? {
+  claim if result is some(app) { app.progress() == old saved and app.is_saved() }
+  claim if is_genuine(old saved) { result is not none }
+
   level_index = try LevelIndex.of(saved.level_index)
   if saved.logbooks.size != levels.all.size { return none }
   for index, logbook in saved.logbooks {
@@ -92,12 +135,30 @@ pub fn App.restore(take saved: Progress, take save_path: Path) -> App? {
   app
 }
 
+// Whatever the player has done, the bytes that are saved are accepted, and bring it all back.
+pub proof fn comes_back(app: App, path: Path) {
+  claim if progress.encode(app.progress()) returns contents {
+    progress.decode(contents) == app.progress()
+  }
+
+  claim if App.restore(app.progress(), path) returns restored {
+    restored is some(back) and back.logbooks == app.logbooks and back.level_index == app.level_index
+  }
+}
+
 pub fn App.progress(self) -> Progress {
   Progress { level_index: @level_index, logbooks: @logbooks }
 }
 
 // Writes the progress, unless the save already holds it.
 pub fn App.save(edit self) {
+  claim identical(self, App { ..old self, has_changes: false, save_failure: @save_failure })
+  claim before save_file.store(path, latest) {
+    identical(old @save_path, path) and latest == (old self).progress()
+  }
+
+  claim @is_saved() == ((old self).is_saved() or save_file.store returned _)
+
   if @save_path is some(path) and not @is_saved() {
     @save_failure = none
     save_file.store(path, @progress()) catch e { @save_failure = e }
@@ -123,11 +184,21 @@ pub fn App.turn(self) -> Size { @demonstration?.turn else @logbook().flight.size
 pub fn App.turn_in(self, index: LevelIndex) -> Size { @logbooks[index].flight.size }
 
 // A sky is crowned exactly when it has a best.
-pub fn App.best_score(self, index: LevelIndex) -> Score? { @logbooks[index].best_score() }
+pub fn App.best_score(self, index: LevelIndex) -> Score? {
+  claim match @logbooks[index].best {
+    some(best) =>
+      result is some(score) and score.turns == best.size and score.flaps == flaps_in(best)
+    none => result is none
+  }
+
+  @logbooks[index].best_score()
+}
 
 pub fn App.crowns(self) -> Size { @logbooks.count(logbook => logbook.best is not none) }
 
 pub fn App.has_star(self, index: LevelIndex) -> Bool {
+  claim result == (@logbooks[index].best is some(best) and best.size <= levels.all[index].par)
+
   @best_score(index) is some(best) and best.earns_star(levels.all[index].par)
 }
 
@@ -151,6 +222,7 @@ fn replay(start: Game, actions: [Action]) -> Game {
 // Goes to a sky, and to the flight that `logbook` has under way there.
 fn App.resume(edit self, index: LevelIndex, take logbook: Logbook) {
   proved require @has_played or is_blank(logbook)
+  proved require if levels.all[index].start() returns start { is_sound(start, logbook) }
 
   if index != @level_index or logbook != @logbooks[index] { @has_changes = true }
   @game = replay(levels.all[index].start(), logbook.flight)
@@ -244,6 +316,8 @@ pub fn App.enter_chosen_sky(edit self) {
 }
 
 pub fn App.play(edit self, action: Action) {
+  proved require not @is_demonstrating()
+
   // The player's turn is the very one that a forecast plays.
   claim identical(@game, forecast.after(old @game, action))
 
@@ -252,6 +326,19 @@ pub fn App.play(edit self, action: Action) {
   claim stays_in_sky(old self, self) and @logbook().given_up == before.given_up
   claim @logbook().flight
     == if (old @game).refusal(action) is none { before.flight + [action] } else { before.flight }
+
+  // The flight becomes the best just when this move wins, and no best as good stands.
+  spec wins =
+    (old @game).refusal(action) is none and forecast.after(old @game, action).ending == :crowned
+  spec sets_best = wins
+    and if before.best is some(best) { is_better(before.flight + [action], best) }
+  claim if sets_best {
+    @logbook().best == @logbook().flight
+  } else {
+    @logbook().best == before.best
+  }
+
+  claim if wins { @is_new_best == sets_best }
 
   @is_best_missing = false
   @refusal = @game.refusal(action)

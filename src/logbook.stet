@@ -1,6 +1,7 @@
 // What the player has flown in one sky. Nothing in a game is random, so a flight's actions are
 // enough to bring it back.
 import bytes { Bytes }
+import ./forecast
 import ./game { Action, Game }
 import ./score { Score }
 
@@ -42,8 +43,30 @@ pub fn Logbook.record_win(edit self) -> Bool {
   true
 }
 
+pub spec fn flown(start: Game, actions: [Action]) -> Game {
+  last = actions.last() else return start
+  forecast.after(flown(start, actions[..actions.size - 1]), last)
+}
+
+// Whether each action takes a turn, since none is refused.
+pub spec fn is_legal(start: Game, actions: [Action]) -> Bool {
+  last = actions.last() else return true
+  earlier = actions[..actions.size - 1]
+  is_legal(start, earlier) and flown(start, earlier).refusal(last) is none
+}
+
 // Whether all of these flights can be flown from `start`, and the best wins.
+pub spec fn is_sound(start: Game, logbook: Logbook) -> Bool {
+  is_legal(start, logbook.flight)
+    and (every flight in logbook.given_up { is_legal(start, flight) })
+    and if logbook.best is some(best) {
+      is_legal(start, best) and flown(start, best).ending == :crowned
+    }
+}
+
 pub fn Logbook.is_possible(self, start: Game) -> Bool {
+  claim result == is_sound(start, self)
+
   outcome(start, @flight) is not none
     and @given_up.all(flight => outcome(start, flight) is not none)
     and if @best is some(best) {
@@ -55,11 +78,24 @@ pub fn Logbook.is_possible(self, start: Game) -> Bool {
 
 // Returns the game after these actions, or none if one of them is refused.
 fn outcome(start: Game, actions: [Action]) -> Game? {
+  claim (result is not none) == is_legal(start, actions)
+  claim if result is some(end) { identical(end, flown(start, actions)) }
+
   var now = copy start
-  for action in actions {
+  for done, action in actions {
+    invariant identical(now, flown(start, actions[..done])) and is_legal(start, actions[..done])
+
+    proof begins_legally(start, actions, done + 1)
     if now.refusal(action) is not none { return none }
     now.play(action)
   }
 
   now
+}
+
+proof fn begins_legally(start: Game, actions: [Action], count: Int) {
+  require 0 <= count <= actions.size
+  claim if is_legal(start, actions) { is_legal(start, actions[..count]) }
+
+  if count < actions.size { begins_legally(start, actions[..actions.size - 1], count) }
 }

@@ -19,6 +19,8 @@ data Options {
 
 Options is cli.Cli
 
+claim never uses files except [save_file.lock, save_file.load, save_file.store]
+
 // How long the program has to finish after a signal such as SIGTERM.
 const time_to_stop = 5s
 
@@ -49,6 +51,12 @@ fn play(edit app: App) -> u8 {
 }
 
 fn play_with_save(chosen: cli.File?) -> u8 {
+  // Nothing is written until the save has been locked, and found to be missing or sound.
+  claim before save_file.store(_, _) {
+    save_file.lock returned _
+      and (last save_file.load returned none or App.restore returned some(_))
+  }
+
   path = chosen?.path() else settings.path("HOME/.wren-save") else fail Unusable.no_home
   _lock = save_file.lock(path)
   var app = match save_file.load(path) {

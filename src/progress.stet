@@ -12,6 +12,8 @@ pub data Progress { level_index: Size, logbooks: List<Logbook> }
 Progress is Bytes { is_saved = true }
 
 pub fn encode(progress: Progress) -> List<u8> {
+  claim decode(result) == progress
+
   var saved = concat([heading, bytes.encode(progress)])
   saved.put_be32(crc.crc32(0, saved))
   saved

@@ -29,6 +29,9 @@ pub Unusable is Shown {
 
 // Keeps other copies of the game out until the result is dropped, or this copy ends in any way.
 pub fn lock(path: Path) -> io.Lock {
+  claim never uses files except [files.read, io.lock]
+  claim if succeeds { io.lock returned _ }
+
   // A file that isn't ours gets no lock beside it. What's read here may be stale once we have one.
   _ = load(path)
 
@@ -44,6 +47,8 @@ pub fn lock(path: Path) -> io.Lock {
 
 // Returns none if there's no save yet.
 pub fn load(path: Path) -> Progress? {
+  claim never uses files except [files.read]
+
   contents = {
     // The name may be that of a pipe or of some huge file, so it isn't simply read.
     file = file_details.open_regular_file(path)
@@ -60,4 +65,14 @@ pub fn load(path: Path) -> Progress? {
   progress.decode(contents) else fail Unusable.damaged(path)
 }
 
-pub fn store(path: Path, latest: Progress) { io.save(path, progress.encode(latest)) }
+pub fn store(path: Path, latest: Progress) {
+  // `io.save` leaves the old file or the new one, and never a part.
+  claim never uses files except [io.save]
+  claim before io.save(to, contents, durable) {
+    identical(to, path) and durable and contents == progress.encode(latest)
+  }
+
+  claim if succeeds { io.save returned _ }
+
+  io.save(path, progress.encode(latest))
+}
