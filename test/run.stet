@@ -1,7 +1,7 @@
 // Types into the built program, PROGRAM, on a terminal of its own, and checks what it draws.
 //
-// It wins the first sky, quits, and finds the win in the next run. Whole screens are tested in
-// src/view.tests.
+// It wins the first sky, quits, and finds the win in the next run. It then does the same with a
+// flight of 10,000 turns. Whole screens are tested in src/view.tests.
 import exec
 import net
 import settings
@@ -10,10 +10,13 @@ import extra/tui
 
 // Plays the program's output on `screen`, which is a terminal emulator, until that shows `text`.
 fn wait_for(terminal: net.Conn, edit screen: tui.Pane, text: Str) {
-  while not screen.frame(0).text().contains(text) {
-    output = tasks.limit_waits(10s, () => terminal.next()) catch _ { none }
-    _ = screen.push(output else panic("it didn't show {text}, but {screen.frame(0).text()}"))
-  }
+  // The sky's animation never falls silent, so the limit is on the whole wait.
+  tasks.limit_waits(10s, () => {
+    while not screen.frame(0).text().contains(text) {
+      output = terminal.next() catch _ { none }
+      _ = screen.push(output else panic("it didn't show {text}, but {screen.frame(0).text()}"))
+    }
+  })
 }
 
 fn press(terminal: net.Conn, edit screen: tui.Pane, keys: Str, expected: Str) {
@@ -39,7 +42,10 @@ fn sitting(play: fn(net.Conn, edit tui.Pane)) {
   terminal.add("\x1b".bytes)
 
   // Read to the end, since it can't end while the terminal's buffer is full.
-  while tasks.limit_waits(10s, () => terminal.next()) is not none {}
+  tasks.limit_waits(10s, () => {
+    while terminal.next() is not none {}
+  })
+
   if not exec.wait_for_end(child) is :exited(0) { panic("it didn't end cleanly") }
 }
 
@@ -55,5 +61,14 @@ fn main() {
     wait_for(terminal, edit screen, "1 crown and 1 star")
     press(terminal, edit screen, "\r", "Best 34 turns, 5 flaps")
     wait_for(terminal, edit screen, "m list  ? help  esc quit")
+    press(terminal, edit screen, "n", "The Rookery")
+    for hundreds in 1..=100 {
+      press(terminal, edit screen, "s".repeat(100), "Turn {hundreds}00")
+    }
+  })
+
+  sitting((terminal, edit screen) => {
+    wait_for(terminal, edit screen, "Par 32   Turn 10000")
+    press(terminal, edit screen, "\ru", "Turn 9999")
   })
 }
