@@ -1,5 +1,8 @@
 # Notes
 
+## Open questions
+- If a map or a bird's habits ever change, what should become of older saves? They hold moves, so their flights would differ, and one whose best no longer won would be refused as damaged.
+
 ## Rules that must always hold
 1. Every flap costs me one whole wingbeat, and with none left I can't fly.
 2. My wingbeats come back only when I rest.

@@ -2,8 +2,10 @@
 
 Whoever flies highest will rule the birds, and the wren has only a few wingbeats. Stow away on one bird after another, provoke a useful chase, and save your last flutter for the top of the eagle's climb. There are five skies. Each move is one turn, and nothing is random.
 
-    stet build      # writes tmp/main
-    tmp/main        # needs a terminal of at least 80 by 24
+    stet build              # writes tmp/main
+    tmp/main                # needs a terminal of at least 80 by 24, and saves in ~/.wren-save
+    tmp/main --save FILE    # uses that save instead
+    tmp/main --no-save      # reads and writes nothing
 
 | Key | What it does |
 |-|-|
@@ -15,12 +17,26 @@ Whoever flies highest will rule the birds, and the wren has only a few wingbeats
 | `r` | Retry the sky |
 | `n`, `p` | Go to the next or the previous sky, as you left it. Each sky keeps its own flight and its own undo |
 | `v` | Watch one way to win this sky |
+| `b` | Watch your own best in this sky |
+| `m` | Open the list of skies. Up and Down, or `w` and `x`, choose one, Enter goes to it, and Esc or `m` goes back |
 | `?` | Read the guide |
-| Esc | Quit. Nothing is saved, so once you've played a turn it asks first, and `y` quits. Ctrl-C never asks |
+| Esc | Quit. If anything is unsaved it asks first, and `y` quits. Ctrl-C never asks |
 
 Pigeons head for grain, crows chase hawks, hawks dive at you and flee high from crows, and eagles seek rising air. The numbers in the sky show where each bird will be in that many turns, if you keep still. Flap onto a bird, or be where it arrives, and you ride it until its suspicion count fills. Rest brings wingbeats back, but only below height 10.
 
 The game doesn't tell you when a flight can no longer be won. On a high ledge with no wingbeats, it says only that you need a bird, and one may or may not come.
+
+## Bests and par
+A sky's best is your win with the fewest turns, and then the fewest flaps. In a full tie the earlier one stays, and refused and undone moves don't count. A sky with a best has a crown, ♛, and a best at or under par earns a star, ★. The pars are 34, 32, 36, 50 and 51 turns. The par and your best are beside the sky, below the birds.
+
+## Saving
+The save is `.wren-save` in your home folder. It has each sky's flight with its undo and retries, each best, and the sky that you're in. With a save the game opens on the list of skies, and without one on the guide.
+
+A change is written a fifth of a second after you make it, and at once if you quit or suspend the game. If a write fails you play on, and the top line says "Not saved" until one succeeds. Each change tries again, and so does Esc.
+
+The game won't start if the save is unreadable, damaged or not a save, if another copy is using it, if it can't be locked, or if there's no folder for it. It says why, exits with status 1 and leaves the file alone. To start afresh, move the save away.
+
+The lock is on an empty file beside the save, with `.lock` added to its name. That file stays, and keeps nobody out once the game has ended or been killed. Don't remove it while the game runs.
 
 ## What's proved
 These hold for every turn of any sky. `stet prove --list-claims` lists the claims.
@@ -48,9 +64,19 @@ These hold for every turn of any sky. `stet prove --list-claims` lists the claim
 
 **Your flights** (src/app.stet, src/view.stet)
 - A retry keeps the flight that you give up. Undo takes back your last turn, or on turn 0 your last retry. Neither changes the sky that you're in, or any other sky's flights.
-- Changing skies and watching a demonstration leave every flight and crown as it was.
+- Changing skies, using the list and watching a demonstration leave every flight and best as it was.
 - Outside a demonstration, the game is exactly the one that your flight's moves give from the start of the sky, however you came back to it. It never moves by itself.
-- While you have any flight, Ctrl-C aside, the only key that quits is `y` in answer to the question. That Esc asks it, and that it's shown, are only tested.
+- While you have a flight and no save, or a change that isn't saved, the only key that quits, Ctrl-C aside, is `y` in answer to the question. That Esc asks it, and that it's shown, are only tested.
+
+**Your bests** (src/app.stet, src/logbook.stet)
+- A best's moves win its sky, and none of them is refused. Its turns, flaps and star are worked out from just those moves. Drawing them is only tested.
+- Your flight becomes the best exactly when your own move wins and no best as good stands. Nothing else changes a best, and nothing worsens or removes one.
+
+**The save** (src/app.stet, src/progress.stet, src/save_file.stet, src/main.stet)
+- Whatever you've played, the bytes that are written are accepted, and give back every flight, undo and best, and the sky that you were in. Reading them from the disk is only tested.
+- After any change, the game doesn't count as saved until a write of all of it has succeeded. How soon it writes is only tested.
+- The save is only ever written by the library's `io.save`, which replaces a file whole.
+- In a run with a save, nothing is written to it until it has been locked, and found to be missing or sound.
 
 Playing a turn never panics. That isn't proved of reading a map, of the advice or of drawing.
 
@@ -59,9 +85,13 @@ Playing a turn never panics. That isn't proved of reading a map, of the advice o
 - Reading a map into perches, clouds, grain, thermals and birds.
 - The rest of each species' habits, such as when a hawk dives, hunts or flees, how long a bird stays, and that it gets where it's going. A hawk's escape is tried from every cell where a crow could reach it, in each sky.
 - That the screen shows the real marks, birds, counts, sight, perches and rising air, and that the sky can be made out with few colors or none. The marks, birds and counts are read back from the screen on every turn of each sky's route, with the view scrolled and not, and under generated play.
-- That each sky can be won from its start, and that an eagle reaches its summit.
+- That each sky can be won from its start, and in its par, by playing a flight that does it, and that an eagle reaches its summit.
 - That each sky still gives the same flights, by a fingerprint of its route and of random moves off it.
-- Which key does what, the advice and the handling of the terminal. Generated runs of moves, undo, retries, changes of sky and demonstrations are compared with a model that keeps every game.
+- Which key does what, the advice and the handling of the terminal. Generated runs of moves, undo, retries, changes of sky and demonstrations are compared with a model that keeps every game and every win.
+- That a save that's cut short or changed in any one byte is refused, that a second copy is kept out, and that `--no-save` touches no file.
+- That the save stays whole through a kill, a power cut or a failing disk, on a simulated machine.
 
 ## What's checked at run time
 As each sky starts, its map has to fit, use only known marks, have a wren, and have nobody above its summit.
+
+As a save is read, its checksum has to match, and each flight in it is flown again. No move may be refused, and each best has to win. That can't tell who flew a save that someone has forged.
