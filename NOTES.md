@@ -1,7 +1,7 @@
 # Notes
 
 ## Open questions
-- If a map or a bird's habits ever change, what should become of older saves? They hold moves, so their flights would differ, and one whose best no longer won would be refused as damaged.
+- Should a win count after taking over from `v`? The ticket doesn't say, and rule 12 says that a best is a flight that I flew myself. So for now it sets no best, and earns no crown or star. A win after taking over from `b` does count, since every move in it is the player's.
 
 ## Rules that must always hold
 1. Every flap costs me one whole wingbeat, and with none left I can't fly.
@@ -11,12 +11,14 @@
 5. The flights that I'm shown are the flights that happen, if I keep still.
 6. I'm crowned only for flying higher than every bird, on my own wings.
 7. Every sky can be won.
-8. `r`, `n`, `p`, `v`, `b` and `m` never lose a flight. I can get back to it, and with a save I can do so after I quit.
+8. `r`, `n`, `p`, `v`, `b`, `m` and taking over never lose a flight. I can get back to it, and with a save I can do so after I quit.
 9. A flight that comes back is exactly as I left it: the turn, my wingbeats, every bird and every count.
 10. The same moves from the start of a sky always give the same flight.
 11. When I start again, every saved flight, undo and best is exactly as I left it. The game never leaves half a save, and never changes a file that it refused.
 12. A best is a flight that I flew myself, whose moves win that sky in just the turns and flaps shown. Nothing that I do in the game worsens or removes it.
 13. Every par can be reached.
+14. What I take over is exactly what was on the screen: the turn, my wingbeats, every bird and every count.
+15. A save that opens today still opens, with everything in it as it was. So the five skies' maps and the birds' habits stay as they are, and a changed map would be a new sky.
 
 ## Other rules
 - The sky moves one turn for each move of the player's, and never by itself.
@@ -40,14 +42,16 @@
 - A key that's pressed with Alt does nothing, except to dismiss the question about quitting.
 - Undo takes back the whole turn, birds and wingbeats alike, as often as the player likes. It never changes the sky that she's in, and never takes back a best.
 - A retry is one step of undo. Once every turn since `r` is undone, one more `u` brings back the flight that was given up, even if it had ended, and undo goes on through that flight and earlier retries. `r` on turn 0 does nothing.
-- Each sky keeps its own flight, with its undo, and `n`, `p` and the list go to that sky as it was left, but with no bird watched. `v` and `b` change none of this. In the list, Enter on the sky that she's in does just what Esc does.
+- Taking over gives up the flight that was under way, as a retry does. Once the turns that were shown are undone, one more `u` brings it back. A flight on turn 0 leaves nothing to bring back.
+- A flight that's taken over from `v` is assisted until it's undone to turn 0, even after a retry that's undone, a change of sky or a restart. If it wins, the banner says "A win with help sets no best.", and gives the best that stands or "No best yet". The list says that the flight is crowned, but gives the sky no crown for it.
+- Each sky keeps its own flight, with its undo, and `n`, `p` and the list go to that sky as it was left, but with no bird watched. Watching `v` or `b` changes none of this. In the list, Enter on the sky that she's in does just what Esc does.
 - "New best" stays on the banner until she leaves that turn, by undo, a retry, another sky or a demonstration. When she comes back to it, the banner gives the best that stands.
 - "No win here yet." stays for as long as the reason for a refused move would, and shows even if the flight has ended.
 - Esc's question is "Quit, and lose your flights and crowns? [y] quits". `y` quits, and any other key only dismisses it. Ctrl-C never asks. In the guide or a demonstration, Esc only closes that.
-- With a save, Esc asks just when its own write fails, even if only the choice of sky is unsaved. With `--no-save`, it asks once any turn has been played, in any sky. A turn that was undone counts, and a refused move or a demonstration doesn't.
+- With a save, Esc asks just when its own write fails, even if only the choice of sky is unsaved. With `--no-save`, it asks once any turn has been played, in any sky. A turn that was undone or taken over counts, and a refused move or a demonstration that was only watched doesn't.
 - The question shows in a window of any size. In one that's too small for the sky it's wrapped, and it's cut short only if there are fewer cells than it has characters.
 - Every sky is open from the start. Watching a demonstration doesn't count as a win.
-- A change is a turn, an undo, a retry or a change of sky. There's no save until the first one, so until then each run opens on the guide.
+- A change is a turn, an undo, a retry, a takeover or a change of sky. There's no save until the first one, so until then each run opens on the guide.
 - Ctrl-Z saves before it suspends. However the game ends, short of a kill, it tries once more to write what's unsaved. If that fails it prints why, and its exit status is the same.
 - The game makes no folders. It also won't start if it can't lock the save, as when the lock's file can't be made in a read-only folder.
 - A save is damaged if it has a move that the rules refuse, or a best that doesn't win.
