@@ -1,4 +1,5 @@
 import ./flights { at_par, slow_rookery }
+import ./old_saves
 import ./progress
 
 fn fly(edit app: App, keys: Str) {
@@ -35,6 +36,21 @@ test "a save brings back every flight, undo and best, and opens on the list" (
   expect back.game.wren == app.game.wren and back.game.birds == app.game.birds
   expect back.game.suspicions == app.game.suspicions and back.game.ending == app.game.ending
   expect not back.is_reading_guide and back.sky_list?.chosen == app.level_index
+}
+
+test "a save from before takeovers holds just what its keys give today" {
+  var app = App.new()
+  for flights in ["wz,wc", "qx,", "ea", "", "t"] {
+    for index, keys in flights.split(',').list() {
+      if index > 0 { app.retry() }
+      fly(edit app, keys)
+    }
+
+    app.change_sky(1)
+  }
+
+  app.change_sky(3)
+  expect reopened(old_saves.four_skies)?.progress() == app.progress()
 }
 
 test "a save that's cut short, added to or changed in any byte is refused" {

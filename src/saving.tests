@@ -7,6 +7,7 @@ import server/scenarios {
 }
 import ./flights { at_par, slow_rookery, thrifty_barnyard }
 import ./main
+import ./old_saves
 import ./screen { listed_skies }
 
 const home_save = "home/.wren-save"
@@ -76,6 +77,18 @@ test "a restart opens on the list, and brings back each flight with its undo" wi
     expect header == "Wingbeats ◆◆◇◇ 2. The Rookery ♛ at 25 Turn 2"
     back = press(game, "puuu")
     expect ["The Barnyard", "Turn 6\n", "[space] pigeon"].all(text => back.contains(text))
+  })
+}
+
+test "a save from before takeovers opens, with its flight, its undo and its best" with scenarios {
+  at_home(() => {
+    write_file(home_save, old_saves.rookery_won)
+    game = launch()
+    expect listed_skies(shown(game))[1] == "▸ 2. The Rookery ♛★ 32 turns, 8 flaps Par 32 Turn 2"
+    back = press(game, "\ruuu")
+    expect back.contains("Turn 32\n") and back.contains("THE WREN GOES HIGHER")
+    expect listed_skies(shown(restart_after(game, "")))[1]
+      == "▸ 2. The Rookery ♛★ 32 turns, 8 flaps Par 32 Turn 32, crowned"
   })
 }
 
