@@ -54,7 +54,7 @@ pub type App {
 
   // However the player came to it, the game is the one that the flight's moves give.
   claim if @demonstration is none and levels.all[@level_index].start() returns start {
-    identical(@game, flown(start, @logbooks[@level_index].flight))
+    identical(@game, flown(start, @logbooks[@level_index].flight.moves))
   }
 
   // No flight has a refused move in it, and each best wins its own sky.
@@ -95,7 +95,7 @@ spec fn is_better(flight: [Action], other: [Action]) -> Bool {
 }
 
 spec fn is_blank(logbook: Logbook) -> Bool {
-  logbook.flight.size == 0 and logbook.given_up.size == 0
+  logbook.flight.moves.size == 0 and logbook.given_up.size == 0
 }
 
 pub fn App.new(take save_path: Path? = none) -> App {
@@ -121,7 +121,7 @@ pub fn App.restore(take saved: Progress, take save_path: Path) -> App? {
     if not logbook.is_possible(levels.all[index].start()) { return none }
   }
 
-  game = replay(levels.all[level_index].start(), saved.logbooks[level_index].flight)
+  game = replay(levels.all[level_index].start(), saved.logbooks[level_index].flight.moves)
   var app = App {
     is_reading_guide: false,
     has_played: true,
@@ -179,9 +179,9 @@ pub fn App.level(self) -> Level { levels.all[@level_index] }
 
 pub fn App.logbook(self) -> read Logbook { @logbooks[@level_index] }
 
-pub fn App.turn(self) -> Size { @demonstration?.turn else @logbook().flight.size }
+pub fn App.turn(self) -> Size { @demonstration?.turn else @logbook().flight.moves.size }
 
-pub fn App.turn_in(self, index: LevelIndex) -> Size { @logbooks[index].flight.size }
+pub fn App.turn_in(self, index: LevelIndex) -> Size { @logbooks[index].flight.moves.size }
 
 // A sky is crowned exactly when it has a best.
 pub fn App.best_score(self, index: LevelIndex) -> Score? {
@@ -225,7 +225,7 @@ fn App.resume(edit self, index: LevelIndex, take logbook: Logbook) {
   proved require if levels.all[index].start() returns start { is_sound(start, logbook) }
 
   if index != @level_index or logbook != @logbooks[index] { @has_changes = true }
-  @game = replay(levels.all[index].start(), logbook.flight)
+  @game = replay(levels.all[index].start(), logbook.flight.moves)
   @level_index = index
   @logbooks[index] = logbook
   @demonstration = none
@@ -249,10 +249,10 @@ spec fn keeps_everything(before: App, after: App) -> Bool {
 pub fn App.retry(edit self) {
   spec before = (old self).logbook()
   claim stays_in_sky(old self, self)
-  claim if before.flight.is_empty() {
+  claim if before.flight.moves.is_empty() {
     identical(self, old self)
   } else {
-    @logbook().flight.is_empty() and @logbook().given_up == before.given_up + [before.flight]
+    @logbook().flight.moves.is_empty() and @logbook().given_up == before.given_up + [before.flight]
   }
 
   var logbook = copy @logbook()
@@ -262,8 +262,9 @@ pub fn App.retry(edit self) {
 pub fn App.undo(edit self) {
   spec before = (old self).logbook()
   claim stays_in_sky(old self, self)
-  claim if before.flight.last() is some(last) {
-    @logbook().flight + [last] == before.flight and @logbook().given_up == before.given_up
+  claim if before.flight.moves.last() is some(last) {
+    @logbook().flight.moves + [last] == before.flight.moves
+      and @logbook().given_up == before.given_up
   } else if before.given_up.is_empty() {
     identical(self, old self)
   } else {
@@ -287,7 +288,7 @@ pub fn App.open_list(edit self) {
   claim keeps_everything(old self, self) and @level_index == old @level_index
 
   endings = List.filled_by(levels.all.size, index => {
-    replay(levels.all[index].start(), @logbooks[index].flight).ending
+    replay(levels.all[index].start(), @logbooks[index].flight.moves).ending
   })
 
   @sky_list = SkyList { chosen: @level_index, endings }
@@ -324,16 +325,22 @@ pub fn App.play(edit self, action: Action) {
   // It's added to the flight unless it's refused, and no other flight changes.
   spec before = (old self).logbook()
   claim stays_in_sky(old self, self) and @logbook().given_up == before.given_up
-  claim @logbook().flight
-    == if (old @game).refusal(action) is none { before.flight + [action] } else { before.flight }
+  claim @logbook().flight.moves
+    == if (old @game).refusal(action) is none {
+      before.flight.moves + [action]
+    } else {
+      before.flight.moves
+    }
 
-  // The flight becomes the best just when this move wins, and no best as good stands.
+  // The flight becomes the best just when this move wins it unassisted, and no best as good
+  // stands.
   spec wins =
     (old @game).refusal(action) is none and forecast.after(old @game, action).ending == :crowned
   spec sets_best = wins
-    and if before.best is some(best) { is_better(before.flight + [action], best) }
+    and not before.flight.is_assisted
+    and if before.best is some(best) { is_better(before.flight.moves + [action], best) }
   claim if sets_best {
-    @logbook().best == @logbook().flight
+    @logbook().best == @logbook().flight.moves
   } else {
     @logbook().best == before.best
   }

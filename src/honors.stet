@@ -31,7 +31,7 @@ pub fn draw_crowning(edit page: Frame, app: App) {
     "",
     "THE WREN GOES HIGHER",
     verdict,
-    "Height {app.game.wren.at.y}, in {Score(app.logbook().flight)}",
+    "Height {app.game.wren.at.y}, in {Score(app.logbook().flight.moves)}",
     "Par {app.level().par}",
     if app.is_new_best { "New best" } else { "Best {best}" },
     "",

@@ -5,31 +5,64 @@ import ./forecast
 import ./game { Action, Game }
 import ./score { Score }
 
+// A flight is assisted if its first moves are the sky's route, which the player took over.
+pub data Flight { moves: List<Action> = [], is_assisted: Bool = false }
+
+pub Flight is Bytes
+
 pub type Logbook {
   // The flight that's under way.
-  pub readonly flight: List<Action> = [],
+  pub readonly flight: Flight = Flight {},
   // The flights that were given up for a retry, oldest first.
-  pub readonly given_up: List<List<Action>> = [],
-  // The best of the winning flights, even if it has since been undone.
+  pub readonly given_up: List<Flight> = [],
+  // The best of the unassisted wins, even if it has since been undone.
   pub readonly best: List<Action>? = none,
 }
 
-pub Logbook is Bytes
+pub Logbook is Bytes {
+  version = 2
+  fn upgrade(take old: LogbookV1) -> Logbook {
+    Logbook {
+      flight: Flight { moves: old.flight },
+      given_up: old.given_up.map(moves => Flight { moves }),
+      best: old.best,
+    }
+  }
+}
+
+// A logbook as it was saved before a demonstration could be taken over.
+data LogbookV1 {
+  flight: List<Action> = [],
+  given_up: List<List<Action>> = [],
+  best: List<Action>? = none,
+}
+
+pub LogbookV1 is Bytes
 
 pub fn Logbook.new() -> Logbook { Logbook {} }
 
-pub fn Logbook.record(edit self, action: Action) { @flight.push(action) }
+pub fn Logbook.record(edit self, action: Action) { @flight.moves.push(action) }
 
 // Returns false on turn 0, where there's nothing to give up.
 pub fn Logbook.retry(edit self) -> Bool {
-  if @flight.is_empty() { return false }
-  @given_up.push(replace(edit @flight, []))
+  if @flight.moves.is_empty() { return false }
+  @given_up.push(replace(edit @flight, Flight {}))
   true
+}
+
+// The flight that was under way is given up, so undo can bring it back.
+pub fn Logbook.take_over(edit self, take flight: Flight) {
+  _ = @retry()
+  @flight = flight
 }
 
 // Takes back the last turn, or on turn 0 the last retry. Returns false if there's neither.
 pub fn Logbook.undo(edit self) -> Bool {
-  if @flight.pop() is not none { return true }
+  if @flight.moves.pop() is not none {
+    if @flight.moves.is_empty() { @flight.is_assisted = false }
+    return true
+  }
+
   @flight = @given_up.pop() else return false
   true
 }
@@ -38,8 +71,9 @@ pub fn Logbook.best_score(self) -> Score? { Score(try @best) }
 
 // Call this when the flight under way has won. Returns whether it's a new best.
 pub fn Logbook.record_win(edit self) -> Bool {
-  if @best_score() is some(standing) and not Score(@flight).beats(standing) { return false }
-  @best = @flight
+  if @flight.is_assisted { return false }
+  if @best_score() is some(standing) and not Score(@flight.moves).beats(standing) { return false }
+  @best = @flight.moves
   true
 }
 
@@ -57,8 +91,8 @@ pub spec fn is_legal(start: Game, actions: [Action]) -> Bool {
 
 // Whether all of these flights can be flown from `start`, and the best wins.
 pub spec fn is_sound(start: Game, logbook: Logbook) -> Bool {
-  is_legal(start, logbook.flight)
-    and (every flight in logbook.given_up { is_legal(start, flight) })
+  is_legal(start, logbook.flight.moves)
+    and (every flight in logbook.given_up { is_legal(start, flight.moves) })
     and if logbook.best is some(best) {
       is_legal(start, best) and flown(start, best).ending == :crowned
     }
@@ -67,8 +101,8 @@ pub spec fn is_sound(start: Game, logbook: Logbook) -> Bool {
 pub fn Logbook.is_possible(self, start: Game) -> Bool {
   claim result == is_sound(start, self)
 
-  outcome(start, @flight) is not none
-    and @given_up.all(flight => outcome(start, flight) is not none)
+  outcome(start, @flight.moves) is not none
+    and @given_up.all(flight => outcome(start, flight.moves) is not none)
     and if @best is some(best) {
       outcome(start, best) is some(end) and end.ending == :crowned
     } else {

@@ -6,7 +6,8 @@ import ./logbook { Logbook }
 pub const heading = "The Wren Goes Higher: a save\n"
 const checksum_size = 4
 
-// Flights are saved as their moves, so a change to a map or a rule of flight can spoil old saves.
+// Flights are saved as their moves, and old saves have to open, so no map or rule of flight may
+// change.
 pub data Progress { level_index: Size, logbooks: List<Logbook> }
 
 Progress is Bytes { is_saved = true }

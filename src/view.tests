@@ -96,7 +96,7 @@ test "v plays a winning route, and any key brings back the player's own flight" 
 
   press(edit app, :char('w'))
   app.tick()
-  expect app.game.wren == before and app.logbook().flight == [:flap(:up)]
+  expect app.game.wren == before and app.logbook().flight.moves == [:flap(:up)]
 }
 
 test "the key that closes the guide takes no turn" {
@@ -342,8 +342,8 @@ test "each key flaps in its direction from the middle of its block" {
 }
 
 test "0 taunts as t does, and Backspace undoes as u does" {
-  expect app_after("0").logbook().flight == [Action.taunt]
-    and app_after("t").logbook().flight == [Action.taunt]
+  expect app_after("0").logbook().flight.moves == [Action.taunt]
+    and app_after("t").logbook().flight.moves == [Action.taunt]
   expect screen_after("dw\x7f") == screen_after("d")
 }
 
