@@ -3,7 +3,7 @@ import io
 import ./forecast
 import ./game { Action, Ending, Game, Refusal }
 import ./levels { Level }
-import ./logbook { Logbook, flown, is_sound }
+import ./logbook { Flight, Logbook, flown, is_sound }
 import ./progress { Progress }
 import ./route
 import ./save_file
@@ -23,11 +23,11 @@ pub type App {
   pub is_asking_to_quit: Bool = false,
   // The list of skies, while it's open.
   pub readonly sky_list: SkyList? = none,
-  // Whether the player has played any turn, even one that was then undone, or has a save.
+  // Whether the player has played or taken over any turn, even if it was undone, or has a save.
   pub readonly has_played: Bool = false,
   pub readonly level_index: LevelIndex = 0,
   pub readonly game: Game,
-  // The player's own flights in each sky, which a demonstration leaves alone.
+  // The player's flights in each sky, which a demonstration leaves alone unless it's taken over.
   logbooks: List<Logbook> = List.filled(levels.all.size, Logbook()),
   pub readonly demonstration: Demonstration? = none,
   // The bird whose sight and whole forecast are shown.
@@ -392,6 +392,21 @@ pub fn App.stop_demonstration(edit self) {
   claim not @is_demonstrating()
 
   @resume(@level_index, @logbook())
+}
+
+pub fn App.can_take_over(self) -> Bool {
+  @demonstration is some(shown) and shown.turn > 0 and @game.ending is none
+}
+
+// Makes the turns that have been shown into the player's flight.
+pub fn App.take_over(edit self) {
+  proved require @can_take_over()
+
+  shown = @demonstration else panic("there's no demonstration to take over")
+  var logbook = copy @logbook()
+  logbook.take_over(Flight { moves: shown.flight[..shown.turn], is_assisted: not shown.is_best })
+  @has_played = true
+  @resume(@level_index, logbook)
 }
 
 pub fn App.tick(edit self) {

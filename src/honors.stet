@@ -20,8 +20,10 @@ pub fn draw_par(edit page: Frame, app: App, bottom: Int) {
 }
 
 pub fn draw_crowning(edit page: Frame, app: App) {
-  best = app.best_score(app.level_index) else panic("a sky that's been won has no best")
-  verdict = if app.crowns() == levels.all.size {
+  flight = app.logbook().flight
+  verdict = if flight.is_assisted {
+    "A win with help sets no best."
+  } else if app.crowns() == levels.all.size {
     "Every sky is hers."
   } else {
     "The birds have their ruler."
@@ -31,9 +33,12 @@ pub fn draw_crowning(edit page: Frame, app: App) {
     "",
     "THE WREN GOES HIGHER",
     verdict,
-    "Height {app.game.wren.at.y}, in {Score(app.logbook().flight.moves)}",
+    "Height {app.game.wren.at.y}, in {Score(flight.moves)}",
     "Par {app.level().par}",
-    if app.is_new_best { "New best" } else { "Best {best}" },
+    match app.best_score(app.level_index) {
+      some(best) => if app.is_new_best { "New best" } else { "Best {best}" }
+      none => "No best yet"
+    },
     "",
     List.filled_by(levels.all.size, index => marks(app, index)).join("  "),
     "",

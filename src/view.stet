@@ -95,6 +95,7 @@ fn press(edit app: App, key: Key) {
   }
 
   if app.sky_list is not none { return press_in_list(edit app, key) }
+  if key is :enter and app.can_take_over() { return app.take_over() }
   if app.is_demonstrating() { return app.stop_demonstration() }
   match key {
     :escape => {
@@ -209,7 +210,13 @@ fn status_of(app: App) -> Advice {
   if app.is_asking_to_quit { return Advice { tone: :danger, text: quit_question } }
   if app.demonstration is some(shown) {
     flight = if shown.is_best { "your own best" } else { "one way to win" }
-    return Advice { tone: :chance, text: "Here's {flight}. Any key goes back to your flight." }
+    keys = if app.can_take_over() {
+      "Enter takes over. Any other key goes back."
+    } else {
+      "Any key goes back to your flight."
+    }
+
+    return Advice { tone: :chance, text: "Here's {flight}. {keys}" }
   }
 
   if app.is_best_missing { return Advice { tone: :danger, text: "No win here yet." } }

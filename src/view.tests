@@ -949,3 +949,120 @@ test "no other key does anything in the list" {
     expect screen_after("{keys}m{key}m") == screen_after(keys)
   }
 }
+
+// Presses `v` or `b`, and waits for that many beats.
+fn watch(edit app: App, key: Str, beats: Int) {
+  type_keys(edit app, key)
+  for _ in 0..beats { app.tick() }
+}
+
+fn taken_over(keys: Str, key: Str, turn: Int) -> App {
+  var app = app_after(keys)
+  watch(edit app, key, turn)
+  press(edit app, :enter)
+  app
+}
+
+fn status_line(app: App) -> Text { text_of(app).lines()[21].trim() }
+
+test "Enter takes over from the barnyard's route, and the sky then waits" {
+  var app = app_after("")
+  watch(edit app, "v", 10)
+  expect status_line(app) == "Here's one way to win. Enter takes over. Any other key goes back."
+
+  press(edit app, :enter)
+  for _ in 0..=5 {
+    expect shows_all(text_of(app), ["Turn 10\n", "on the pigeon", "Pigeon ↑1", " 4/12", "◆◆◆"])
+    app.tick()
+  }
+
+  type_keys(edit app, "s")
+  expect shows_all(text_of(app), ["Turn 11\n", " 5/12"]) and app.game.wren.at.y == 2
+}
+
+test "u goes back through the turns that were shown, and then to the flight that was under way" {
+  var app = taken_over("", "v", 10)
+  type_keys(edit app, "w")
+  expect shows_all(text_of(app), ["Turn 11\n", "^w^", "◆◆◇"]) and app.game.wren.at.y == 2
+  type_keys(edit app, "uuuuu")
+  expect shows_all(text_of(app), ["Turn 6\n", "◆◆◆", "[space] pigeon"])
+
+  app = taken_over("aa", "v", 10)
+  type_keys(edit app, "u".repeat(11))
+  expect app.progress() == app_after("aa").progress()
+}
+
+test "Enter takes over from the player's best" {
+  var app = app_after("n{at_par[1]}r")
+  watch(edit app, "b", 10)
+  expect status_line(app) == "Here's your own best. Enter takes over. Any other key goes back."
+
+  press(edit app, :enter)
+  expect shows_all(text_of(app), ["Turn 10\n", "on the pigeon", "Pigeon ↑2", " 1/12", "◆◆◆◇"])
+  type_keys(edit app, "s")
+  expect shows_all(text_of(app), ["Turn 11\n", "◆◆◆◆"]) and app.game.wren.at.y == 3
+}
+
+test "on any turn of any demonstration, taking over changes nothing above the line of advice" {
+  level = each(0..levels.all.size)
+  (key, flight) = each(("v", levels.all[level].route), ("b", at_par[level]))
+  var app = app_after("n".repeat(level) + "{at_par[level]}rt\t{key}")
+  for _ in 1..route.actions(flight).size {
+    app.tick()
+    var taken = copy app
+    press(edit taken, :enter)
+    expect not taken.is_demonstrating()
+    expect text_of(taken).lines()[..21] == text_of(app).lines()[..21]
+  }
+}
+
+test "on a demonstration's turn 0 and at its crown, Enter only goes back" {
+  (key, flight) = each(("v", "one way to win"), ("b", "your own best"))
+  before = app_after("{at_par[0]}rdsssss")
+  var app = copy before
+  watch(edit app, key, each(0, 34, 40))
+  expect status_line(app) == "Here's {flight}. Any key goes back to your flight."
+  press(edit app, :enter)
+  expect app.progress() == before.progress()
+  check_shows(app, 0, Snapshot { game: before.game, turn: 6 })
+}
+
+test "any other key goes back, and outside a demonstration Enter does nothing" {
+  var app = app_after("dsssss")
+  watch(edit app, "v", 3)
+  type_keys(edit app, "d")
+  back = text_of(app)
+  expect shows_all(back, ["Turn 6\n", "◆◆◆"])
+  press(edit app, :enter)
+  expect text_of(app) == back and app.progress() == app_after("dsssss").progress()
+}
+
+test "with no save, Esc asks after a takeover" {
+  expect outcome_of(["v", "", "", "\r", "\x1b"]) == :asks
+}
+
+test "a win that's taken over from v earns no best, crown or star" {
+  var app = taken_over("", "v", 33)
+  type_keys(edit app, each("", "ru", "np", "vs", "u".repeat(32) + thrifty_barnyard[1..33]) + "w")
+  banner = ["A win with help sets no best.", "in 34 turns, 5 flaps", "No best yet"]
+  expect shows_all(text_of(app), banner)
+
+  type_keys(edit app, "m")
+  expect text_of(app).contains("0 crowns and 0 stars")
+  expect listed_skies(text_of(app))[0] == "▸ 1. The Barnyard · Par 34 Turn 34, crowned"
+}
+
+test "a better win with help leaves the best, until it's undone to turn 0 and flown by hand" {
+  var app = taken_over(at_par[0], "v", 33)
+  type_keys(edit app, "w")
+  expect shows_all(text_of(app), ["with help", "in 34 turns, 5 flaps", "Best 34 turns, 9 flaps"])
+
+  type_keys(edit app, each("r", "u".repeat(34)) + thrifty_barnyard)
+  expect text_of(app).contains("New best") and app.best_score(0) == Score { turns: 34, flaps: 5 }
+}
+
+test "a better ending to the player's own best is a new best" {
+  var app = taken_over(at_par[0], "b", 2)
+  type_keys(edit app, thrifty_barnyard[2..])
+  expect text_of(app).contains("New best") and app.best_score(0) == Score { turns: 34, flaps: 5 }
+}
