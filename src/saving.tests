@@ -132,6 +132,70 @@ test "a demonstration that has played to the crown isn't saved" with scenarios {
   })
 }
 
+// Waits for a demonstration to show that turn.
+fn wait_for_turn(game: HostProcess, turn: Int) {
+  wait(400ms * (turn - 1))
+  if not shown(game).contains("Turn {turn}\n") { wait(400ms) }
+  expect shown(game).contains("Turn {turn}\n")
+}
+
+test "a flight that's taken over outlasts a change of sky and a restart" with scenarios {
+  at_home(() => {
+    first = begin()
+    _ = press(first, "nv")
+    wait_for_turn(first, 23)
+    for keys in ["\r", "np"] {
+      screen = press(first, keys)
+      expect ["Turn 23\n", "«c»", "Crow ↑9", " 1/9", "◆◆◇◇"].all(text => screen.contains(text))
+    }
+
+    game = restart_after(first, "")
+    expect listed_skies(shown(game))[1] == "▸ 2. The Rookery · Par 32 Turn 23"
+    next = press(game, "\rs")
+    expect ["Turn 24\n", " 2/9", "◆◆◆◇"].all(text => next.contains(text))
+  })
+}
+
+test "a takeover is saved within a second, as assisted, with the flight it gave up" with scenarios {
+  (leave, come_back) = each(("", ""), ("r", "u"))
+  at_home(() => {
+    first = begin()
+    _ = press(first, "aav")
+    wait_for_turn(first, 33)
+    first.type_text("\r{leave}")
+    wait(1s)
+    first.signal(:kill)
+
+    game = launch()
+    expect press(game, "\r{come_back}w").contains("No best yet")
+
+    last = restart_after(game, "")
+    expect listed_skies(shown(last))[0] == "▸ 1. The Barnyard · Par 34 Turn 34, crowned"
+    expect press(last, "\r" + "u".repeat(35)).contains("Turn 2\n")
+  })
+}
+
+test "Enter takes the turn that was last drawn, even just as a beat falls due" with scenarios {
+  delay = each(398ms, 399ms, 400ms, 401ms)
+  at_home(() => {
+    game = begin()
+    _ = press(game, "v")
+    while not shown(game).contains("Turn 1\n") { wait(1ms) }
+    wait(delay)
+    taken = press(game, "\r").lines()[0]
+
+    // Finds the last frame that offered a takeover. Each frame ends with this control sequence.
+    var pane = tui.Pane.new(80, 24, 0), offered = ""
+    for frame in game.terminal_output().split_text("\x1b[?2026l") {
+      _ = pane.push(frame.bytes)
+      screen = pane.frame(0).text()
+      if screen.contains("Enter takes over") { offered = screen.lines()[0] }
+    }
+
+    expect taken == offered
+  })
+}
+
 test "Ctrl-C, a signal, or Ctrl-Z and then a kill loses not even the last key" with scenarios {
   way = each("Ctrl-C", "SIGTERM", "SIGHUP", "Ctrl-Z")
   at_home(() => {

@@ -626,7 +626,7 @@ test "each sky keeps its flight, and undo stays in the sky" {
 }
 
 // The whole game after each step that undo can take back, and the turns and flaps that it took.
-data Snapshot { game: Game, turn: Int, flaps: Int = 0 }
+data Snapshot { game: Game, turn: Int, flaps: Int = 0, turns_by_route: Int = 0 }
 
 type Errand =
   | move(Action)
@@ -638,6 +638,7 @@ type Errand =
   | previous
   | choose(steps: u8, enters: Bool)
   | demonstrate(beats: u8, is_best: Bool)
+  | take_over(beats: u8, is_best: Bool, finishes: Bool)
 
 fn key_for(action: Action) -> Char {
   "qweadzxcst".char_list().first_where(letter => route.action_for(letter) == action)
@@ -647,11 +648,16 @@ fn key_for(action: Action) -> Char {
 // Presses an action's key, and plays it on the model too.
 fn move_both(edit app: App, edit snapshots: List<Snapshot>, action: Action) {
   press(edit app, :char(key_for(action)))
+  move_model(edit snapshots, action)
+}
+
+fn move_model(edit snapshots: List<Snapshot>, action: Action, is_by_route: Bool = false) {
   var next = copy snapshots[snapshots.size - 1]
   if next.game.refusal(action) is not none { return }
   next.game.play(action)
   next.turn += 1
   if action is :flap(_) { next.flaps += 1 }
+  if is_by_route { next.turns_by_route += 1 }
   snapshots.push(next)
 }
 
@@ -702,11 +708,32 @@ test "whatever keys are pressed, every flight can be got back as it was, and eac
         for _ in 0..beats { app.tick() }
         if not (is_best and wins[sky].is_empty()) { type_keys(edit app, "r") }
       }
+      :take_over(beats, is_best, finishes) => {
+        shown: List<Action> = if is_best {
+          app.logbook().best else []
+        } else {
+          route.actions(levels.all[sky].route)
+        }
+
+        turn = beats % (shown.size + 1)
+        watch(edit app, if is_best { "b" } else { "v" }, turn)
+        press(edit app, :enter)
+        if 0 < turn < shown.size {
+          if skies[sky].last()?.turn != 0 { skies[sky].push(skies[sky][0]) }
+          for action in shown[..turn] { move_model(edit skies[sky], action, not is_best) }
+          if finishes {
+            for action in shown[turn..] { move_both(edit app, edit skies[sky], action) }
+          }
+        }
+      }
     }
 
     app.tick()
     now = skies[sky][skies[sky].size - 1]
-    if now.game.ending == :crowned { wins[sky].push((now.turn, now.flaps)) }
+    if now.game.ending == :crowned and now.turns_by_route == 0 {
+      wins[sky].push((now.turn, now.flaps))
+    }
+
     check_shows(app, sky, now)
     expect app.crowns() == wins.count(scores => not scores.is_empty())
     for index, scores in wins {
