@@ -21,6 +21,8 @@ pub data SkyList { chosen: LevelIndex, endings: List<Ending?> }
 pub type App {
   pub is_reading_guide: Bool = true,
   pub is_asking_to_quit: Bool = false,
+  // Whether a beat has come that a demonstration has yet to follow.
+  pub is_step_due: Bool = false,
   // The list of skies, while it's open.
   pub readonly sky_list: SkyList? = none,
   // Whether the player has played or taken over any turn, even if it was undone, or has a save.

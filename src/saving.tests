@@ -176,7 +176,7 @@ test "a takeover is saved within a second, as assisted, with the flight it gave 
 }
 
 test "Enter takes the turn that was last drawn, even just as a beat falls due" with scenarios {
-  delay = each(398ms, 399ms, 400ms, 401ms)
+  delay = 1ms * each(388..=401)
   at_home(() => {
     game = begin()
     _ = press(game, "v")
@@ -193,6 +193,22 @@ test "Enter takes the turn that was last drawn, even just as a beat falls due" w
     }
 
     expect taken == offered
+  })
+}
+
+test "an Enter that's pressed while the game is held up takes the turn on show" with scenarios {
+  pause = each(0s, 1s)
+  at_home(() => {
+    game = begin()
+    _ = press(game, "v")
+    wait_for_turn(game, 3)
+    game.signal(:stop)
+    wait(pause)
+    expect press(game, "\r").contains("Turn 3\n")
+    wait(1s)
+    game.signal(:cont)
+    wait(1s)
+    expect shown(game).lines()[0].ends_with("Turn 3")
   })
 }
 

@@ -19,6 +19,10 @@ const header_rows = 1
 const footer_rows = 3
 const beat_time = 400ms
 
+// When the game has been held up, as by a slow disk, an overdue beat comes before the keys that are
+// waiting. So a demonstration steps this long after the beat, or Enter could take an unseen turn.
+const step_delay = 10ms
+
 // Keys that come in a burst share one write. This has to stay well under a second.
 const save_delay = 200ms
 
@@ -66,7 +70,15 @@ pub fn show(edit app: App) {
     true
   })
 
-  if ui.every("beat", beat_time) { app.tick() }
+  if ui.every("beat", beat_time) {
+    if app.is_demonstrating() { app.is_step_due = true } else { app.tick() }
+  }
+
+  if app.is_step_due and ui.after("step", step_delay) {
+    app.is_step_due = false
+    app.tick()
+  }
+
   if app.has_changes and ui.every("save", save_delay) { app.save() }
   ui.canvas((edit frame) => draw(edit frame, app))
 }
