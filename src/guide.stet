@@ -26,6 +26,7 @@ const keys = """
   space   rest, or fall if you're in the air    v      watch a way to win
   t       taunt, so that hawks can see you      b      watch your best win
   ? esc   help, quit (y confirms if unsaved)    m      list the skies
+  enter   take over from v or b (a win with help from v earns no crown or star)
   Undo takes back a retry too. Each sky's flight and best are saved as you play.
   """
 
@@ -48,15 +49,15 @@ pub fn draw(edit page: Frame) {
   put_lines(edit page, 1, story)
   for index, species in Species.all {
     color = plumage.color(species)
-    page.put(3, 4 + index, plumage.glyphs(Bird(species, Spot { x: 0, y: 0 }), false), badge(color))
+    page.put(3, 3 + index, plumage.glyphs(Bird(species, Spot { x: 0, y: 0 }), false), badge(color))
     page.append(" {plumage.title(species).pad_end(7)}", on_ink(color))
     page.append(habit(species), on_ink(pale))
   }
 
-  page.put(3, 8, "^w^", badge(gold))
+  page.put(3, 7, "^w^", badge(gold))
   page.append(" Wren   ", on_ink(gold))
   page.append("is you. In the open, a diving hawk can catch you.", on_ink(pale))
-  put_lines(edit page, 10, rules())
-  put_lines(edit page, 16, keys)
+  put_lines(edit page, 9, rules())
+  put_lines(edit page, 15, keys)
   page.put(29, 23, "Press any key to fly.", on_ink(muted))
 }

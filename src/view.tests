@@ -111,6 +111,15 @@ test "the guide tells of undoing a retry, of saving, of bests and par, and of qu
   expect page.contains("quit (y confirms if unsaved)") and page.contains("Press any key to fly.")
 }
 
+test "the guide tells of taking over, and none of its parts covers another" {
+  expect shows_all(screen_after("?"), [
+    "save a flutter for the very top.\n",
+    "Eagle  seeks rising air",
+    "a diving hawk can catch you.\n",
+    "enter   take over from v or b (a win with help from v earns no crown or star)\n",
+  ])
+}
+
 test "Caps Lock changes nothing" { expect screen_after("DW") == screen_after("dw") }
 
 test "each sky's tip fits the screen, and winning them all says so" {
