@@ -3,7 +3,7 @@ import io
 import ./forecast
 import ./game { Action, Ending, Game, Refusal }
 import ./levels { Level }
-import ./logbook { Flight, Logbook, flown, is_sound }
+import ./logbook { Flight, Logbook, flown, is_legal, is_sound }
 import ./progress { Progress }
 import ./route
 import ./save_file
@@ -57,6 +57,20 @@ pub type App {
   // However the player came to it, the game is the one that the flight's moves give.
   claim if @demonstration is none and levels.all[@level_index].start() returns start {
     identical(@game, flown(start, @logbooks[@level_index].flight.moves))
+  }
+
+  // A demonstration's game is the one that its turns so far give, and none of them was refused.
+  claim if @demonstration is some(shown) {
+    shown.turn <= shown.flight.size
+      and if levels.all[@level_index].start() returns start {
+        identical(@game, flown(start, shown.flight[..shown.turn]))
+          and is_legal(start, shown.flight[..shown.turn])
+      }
+  }
+
+  // What's shown as the player's best, and so is taken over unassisted, really is.
+  claim if @demonstration is some(shown) and shown.is_best {
+    @logbooks[@level_index].best == shown.flight
   }
 
   // No flight has a refused move in it, and each best wins its own sky.
@@ -254,7 +268,7 @@ pub fn App.retry(edit self) {
   claim if before.flight.moves.is_empty() {
     identical(self, old self)
   } else {
-    @logbook().flight.moves.is_empty() and @logbook().given_up == before.given_up + [before.flight]
+    @logbook().flight == Flight {} and @logbook().given_up == before.given_up + [before.flight]
   }
 
   var logbook = copy @logbook()
@@ -267,6 +281,7 @@ pub fn App.undo(edit self) {
   claim if before.flight.moves.last() is some(last) {
     @logbook().flight.moves + [last] == before.flight.moves
       and @logbook().given_up == before.given_up
+      and @logbook().flight.is_assisted == (before.flight.is_assisted and @turn() > 0)
   } else if before.given_up.is_empty() {
     identical(self, old self)
   } else {
@@ -334,6 +349,8 @@ pub fn App.play(edit self, action: Action) {
       before.flight.moves
     }
 
+  claim @logbook().flight.is_assisted == before.flight.is_assisted
+
   // The flight becomes the best just when this move wins it unassisted, and no best as good
   // stands.
   spec wins =
@@ -369,6 +386,8 @@ pub fn App.watch_next(edit self) {
 pub fn App.is_demonstrating(self) -> Bool { @demonstration is not none }
 
 fn App.demonstrate(edit self, take flight: List<Action>, is_best: Bool) {
+  proved require if is_best { @logbook().best == flight }
+
   @game = @level().start()
   @demonstration = Demonstration { flight, is_best }
   @refusal = none
@@ -376,6 +395,7 @@ fn App.demonstrate(edit self, take flight: List<Action>, is_best: Bool) {
 
 pub fn App.show_route(edit self) {
   claim keeps_everything(old self, self) and @level_index == old @level_index
+  claim @demonstration is some(shown) and not shown.is_best
 
   @demonstrate(route.actions(@level().route), is_best: false)
 }
@@ -404,6 +424,23 @@ pub fn App.can_take_over(self) -> Bool {
 pub fn App.take_over(edit self) {
   proved require @can_take_over()
 
+  // The player gets just what was on show, and no turn passes.
+  claim identical(@game, old @game) and @turn() == (old self).turn() and not @is_demonstrating()
+  claim if old @demonstration is some(shown) {
+    @logbook().flight.moves == shown.flight[..shown.turn]
+      and @logbook().flight.is_assisted == not shown.is_best
+  }
+
+  // No flight is lost.
+  spec before = (old self).logbook()
+  claim stays_in_sky(old self, self)
+  claim @logbook().given_up
+    == if before.flight.moves.is_empty() {
+      before.given_up
+    } else {
+      before.given_up + [before.flight]
+    }
+
   shown = @demonstration else panic("there's no demonstration to take over")
   var logbook = copy @logbook()
   logbook.take_over(Flight { moves: shown.flight[..shown.turn], is_assisted: not shown.is_best })
@@ -419,6 +456,7 @@ pub fn App.tick(edit self) {
 
   @beat += 1
   if edit @demonstration is some(shown) and shown.flight.get(shown.turn) is some(action) {
+    if @game.refusal(action) is not none { panic("a demonstration has a move that's refused") }
     @game.play(action)
     shown.turn += 1
   }

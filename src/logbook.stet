@@ -21,11 +21,16 @@ pub type Logbook {
 
 pub Logbook is Bytes {
   version = 2
-  fn upgrade(take old: LogbookV1) -> Logbook {
+  fn upgrade(take saved: LogbookV1) -> Logbook {
+    claim result.flight.moves == (old saved).flight and result.best == (old saved).best
+    claim result.given_up.map(flight => flight.moves) == (old saved).given_up
+    claim not result.flight.is_assisted
+      and every flight in result.given_up { not flight.is_assisted }
+
     Logbook {
-      flight: Flight { moves: old.flight },
-      given_up: old.given_up.map(moves => Flight { moves }),
-      best: old.best,
+      flight: Flight { moves: saved.flight },
+      given_up: saved.given_up.map(moves => Flight { moves }),
+      best: saved.best,
     }
   }
 }
