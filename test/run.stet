@@ -1,7 +1,8 @@
 // Types into the built program, PROGRAM, on a terminal of its own, and checks what it draws.
 //
 // It wins the first sky, quits, and finds the win in the next run. It then does the same with a
-// flight of 10,000 turns. Whole screens are tested in src/view.tests.
+// flight of 10,000 turns, and gets that back after a takeover. Whole screens are tested in
+// src/view.tests.
 import exec
 import net
 import settings
@@ -70,5 +71,16 @@ fn main() {
   sitting((terminal, edit screen) => {
     wait_for(terminal, edit screen, "Par 32   Turn 10000")
     press(terminal, edit screen, "\ru", "Turn 9999")
+    press(terminal, edit screen, "v", "Enter takes over")
+    press(terminal, edit screen, "\r", "Hidden on")
+  })
+
+  sitting((terminal, edit screen) => {
+    wait_for(terminal, edit screen, "1 crown and 1 star")
+    list = screen.frame(0).text()
+    row = list.lines().first_where(line => line.contains("▸")) else panic("no sky is chosen")
+    taken = row.words().last()?.to_int() else panic("the sky has no turn")
+    if taken >= 51 { panic("the takeover wasn't saved") }
+    press(terminal, edit screen, "\r" + "u".repeat(taken + 1), "Turn 9999")
   })
 }
