@@ -13,11 +13,12 @@ Whoever flies highest will rule the birds, and the wren has only a few wingbeats
 | Space or `s` | Rest, or fall if you're in the open air |
 | `t` | Taunt, so that hawks can see you for a turn |
 | Tab | Watch a bird: what it sees, and its next nine turns |
-| `u` | Undo a turn. On turn 0, undo the last retry, which brings back the flight that you gave up |
+| `u` | Undo a turn. On turn 0, undo the last retry or takeover, which brings back the flight that you gave up |
 | `r` | Retry the sky |
 | `n`, `p` | Go to the next or the previous sky, as you left it. Each sky keeps its own flight and its own undo |
 | `v` | Watch one way to win this sky |
 | `b` | Watch your own best in this sky |
+| Enter | While `v` or `b` plays, take over on the turn that's shown |
 | `m` | Open the list of skies. Up and Down, or `w` and `x`, choose one, Enter goes to it, and Esc or `m` goes back |
 | `?` | Read the guide |
 | Esc | Quit. If anything is unsaved it asks first, and `y` quits. Ctrl-C never asks |
@@ -26,11 +27,16 @@ Pigeons head for grain, crows chase hawks, hawks dive at you and flee high from 
 
 The game doesn't tell you when a flight can no longer be won. On a high ledge with no wingbeats, it says only that you need a bird, and one may or may not come.
 
+## Taking over
+While `v` or `b` plays, Enter hands you the wren on the turn that's on the screen, and the sky waits for you. On turn 0 and at the crown it only goes back, as any other key does. `u` goes back through the turns that were shown, and one more `u` brings back the flight that you had under way. The new flight is kept and saved like any other.
+
+A best is a flight that you flew yourself. So a win that you took over from `v` sets no best, and earns no crown or star, unless you first undid all of the turns that were shown. One that you took over from `b` counts as usual.
+
 ## Bests and par
-A sky's best is your win with the fewest turns, and then the fewest flaps. In a full tie the earlier one stays, and refused and undone moves don't count. A sky with a best has a crown, ♛, and a best at or under par earns a star, ★. The pars are 34, 32, 36, 50 and 51 turns. The par and your best are beside the sky, below the birds.
+A sky's best is your own win with the fewest turns, and then the fewest flaps. In a full tie the earlier one stays, and refused and undone moves don't count. A sky with a best has a crown, ♛, and a best at or under par earns a star, ★. The pars are 34, 32, 36, 50 and 51 turns. The par and your best are beside the sky, below the birds.
 
 ## Saving
-The save is `.wren-save` in your home folder. It has each sky's flight with its undo and retries, each best, and the sky that you're in. With a save the game opens on the list of skies, and without one on the guide.
+The save is `.wren-save` in your home folder. It has each sky's flight with its undo and retries, each best, and the sky that you're in. With a save the game opens on the list of skies, and without one on the guide. Saves from earlier versions of the game still open.
 
 A change is written a fifth of a second after you make it, and at once if you quit or suspend the game. If a write fails you play on, and the top line says "Not saved" until one succeeds. Each change tries again, and so does Esc.
 
@@ -63,17 +69,20 @@ These hold for every turn of any sky. `stet prove --list-claims` lists the claim
 - It plays the same turns as resting does. Each mark gives a turn on which a bird of that species is in that cell, and none of the next 3 turns is left out, or of the next 9 for her carrier and the watched bird. Where two fall on one cell, the earlier is kept. Drawing the marks is only tested.
 
 **Your flights** (src/app.stet, src/view.stet)
-- A retry keeps the flight that you give up. Undo takes back your last turn, or on turn 0 your last retry. Neither changes the sky that you're in, or any other sky's flights.
+- A retry keeps the flight that you give up. Undo takes back your last turn, or on turn 0 brings back the last flight that you gave up. Neither changes the sky that you're in, or any other sky's flights.
 - Changing skies, using the list and watching a demonstration leave every flight and best as it was.
+- Taking over leaves the demonstration's game and turn just as they were, and makes its moves so far your flight. It keeps the flight that you give up, and changes no other sky. When Enter takes over, and that the turn is the one that was last drawn, are only tested.
 - Outside a demonstration, the game is exactly the one that your flight's moves give from the start of the sky, however you came back to it. It never moves by itself.
 - While you have a flight and no save, or a change that isn't saved, the only key that quits, Ctrl-C aside, is `y` in answer to the question. That Esc asks it, and that it's shown, are only tested.
 
 **Your bests** (src/app.stet, src/logbook.stet)
 - A best's moves win its sky, and none of them is refused. Its turns, flaps and star are worked out from just those moves. Drawing them is only tested.
-- Your flight becomes the best exactly when your own move wins and no best as good stands. Nothing else changes a best, and nothing worsens or removes one.
+- A flight that's taken over from `v` is marked as assisted, and one that's taken over unmarked is the start of your own best. The mark stays with the flight until it's undone to turn 0.
+- Your flight becomes the best exactly when your own move wins it, it isn't assisted, and no best as good stands. Nothing else changes a best, and nothing worsens or removes one.
 
 **The save** (src/app.stet, src/progress.stet, src/save_file.stet, src/main.stet)
 - Whatever you've played, the bytes that are written are accepted, and give back every flight, undo and best, and the sky that you were in. Reading them from the disk is only tested.
+- Converting an older save keeps all of each sky's flights and its best, and marks none as assisted. Reading its bytes is only tested, on two saves that the older game wrote.
 - After any change, the game doesn't count as saved until a write of all of it has succeeded. How soon it writes is only tested.
 - The save is only ever written by the library's `io.save`, which replaces a file whole.
 - In a run with a save, nothing is written to it until it has been locked, and found to be missing or sound.
@@ -87,11 +96,13 @@ Playing a turn never panics. That isn't proved of reading a map, of the advice o
 - That the screen shows the real marks, birds, counts, sight, perches and rising air, and that the sky can be made out with few colors or none. The marks, birds and counts are read back from the screen on every turn of each sky's route, with the view scrolled and not, and under generated play.
 - That each sky can be won from its start, and in its par, by playing a flight that does it, and that an eagle reaches its summit.
 - That each sky still gives the same flights, by a fingerprint of its route and of random moves off it.
-- Which key does what, the advice and the handling of the terminal. Generated runs of moves, undo, retries, changes of sky and demonstrations are compared with a model that keeps every game and every win.
+- Which key does what, the advice and the handling of the terminal. Generated runs of moves, undo, retries, changes of sky, demonstrations and takeovers are compared with a model that keeps every game and every win.
 - That a save that's cut short or changed in any one byte is refused, that a second copy is kept out, and that `--no-save` touches no file.
 - That the save stays whole through a kill, a power cut or a failing disk, on a simulated machine.
 
 ## What's checked at run time
 As each sky starts, its map has to fit, use only known marks, have a wren, and have nobody above its summit.
+
+As a demonstration plays, none of its moves may be refused.
 
 As a save is read, its checksum has to match, and each flight in it is flown again. No move may be refused, and each best has to win. That can't tell who flew a save that someone has forged.
