@@ -45,7 +45,7 @@ The game won't start if the save is unreadable, damaged or not a save, if anothe
 The lock is on an empty file beside the save, with `.lock` added to its name. That file stays, and keeps nobody out once the game has ended or been killed. Don't remove it while the game runs.
 
 ## What's proved
-These hold for every turn of any sky. `stet prove --list-claims` lists the claims.
+These hold for every turn of any sky. They say what each action does, such as a flap, an undo or a takeover. That keys and timers set off the right actions, and that the screen shows the result, are only tested. `stet prove --list-claims` lists the claims.
 
 **The wren** (src/game.stet)
 - A flap costs exactly one wingbeat and takes her one cell in its direction. With none left it does nothing.
@@ -60,34 +60,34 @@ These hold for every turn of any sky. `stet prove --list-claims` lists the claim
 
 **The birds** (src/game.stet, src/sight.stet, src/needs.stet, src/flock.stet)
 - If her move leaves her on a perch or a bird and she doesn't taunt, the birds fly just as they would with no wren. Her carrier never sees her.
-- A bird sees nothing beyond its range or behind a cloud, except that it knows the height of any rising air that it sees. If the same things are in its sight, it chooses the same want and target, whatever else differs. That covers its choice, and not its way round other birds, which block a cell even when they're unseen.
+- A bird sees nothing beyond its range or behind a cloud, except that it knows the height of any rising air that it sees. Nothing out of its sight changes where it chooses to go, though it steers round other birds even when it can't see them.
 - A crow chases the nearest hawk that it sees. A hungry pigeon with no hawk near heads for the nearest grain that it sees. An eagle that's free heads for the nearest rising air that it sees and that goes higher, or else for home. Which it takes in a tie is only tested. Only a hawk dives, and only at where it saw her.
-- The refuge that a hawk picks is at its ceiling, beside the nearest rising air that it sees, and never at the edge of the sky.
+- A hawk's refuge from a crow is as high as it can fly, beside the nearest rising air that it sees, and never at the edge of the sky. That it makes for that refuge is only tested.
 - Birds never share a cell, outfly their speeds, climb past their ceilings or move away from their targets.
 
 **The forecast** (src/forecast.stet, src/picture.stet, src/app.stet)
-- It plays the same turns as resting does. Each mark gives a turn on which a bird of that species is in that cell, and none of the next 3 turns is left out, or of the next 9 for her carrier and the watched bird. Where two fall on one cell, the earlier is kept. Drawing the marks is only tested.
+- It plays the same turns as resting does. Each mark gives a turn on which a bird of that species is in that cell. Every bird's next 3 turns are marked, and the next 9 for her carrier and the watched bird. Where two marks fall on one cell, the earlier is kept.
 
 **Your flights** (src/app.stet, src/view.stet)
 - A retry keeps the flight that you give up. Undo takes back your last turn, or on turn 0 brings back the last flight that you gave up. Neither changes the sky that you're in, or any other sky's flights.
 - Changing skies, using the list and watching a demonstration leave every flight and best as it was.
-- Taking over leaves the demonstration's game and turn just as they were, and makes its moves so far your flight. It keeps the flight that you give up, and changes no other sky. When Enter takes over, and that the turn is the one that was last drawn, are only tested.
-- Outside a demonstration, the game is exactly the one that your flight's moves give from the start of the sky, however you came back to it. It never moves by itself.
-- While you have a flight and no save, or a change that isn't saved, the only key that quits, Ctrl-C aside, is `y` in answer to the question. That Esc asks it, and that it's shown, are only tested.
+- Taking over gives you the game on the turn that the demonstration has reached, and its moves so far become your flight. It keeps the flight that you give up, and changes no other sky. It isn't proved that this is the turn on the screen, and if the terminal or the game stalls, it can be a later one (see REVIEWS.md).
+- Outside a demonstration, the game is exactly the one that your flight's moves give from the start of the sky, however you came back to it. That it waits for you, and never moves by itself, is only tested.
+- While you have anything unsaved, the only key that quits is `y`, in answer to "Quit, and lose your flights and crowns?". The proof leaves out keys with Ctrl, Alt or Shift, and Ctrl-C always quits.
 
 **Your bests** (src/app.stet, src/logbook.stet)
-- A best's moves win its sky, and none of them is refused. Its turns, flaps and star are worked out from just those moves. Drawing them is only tested.
-- A flight that's taken over from `v` is marked as assisted, and one that's taken over unmarked is the start of your own best. The mark stays with the flight until it's undone to turn 0.
+- A best's moves win its sky, and none of them is refused. Its turns, flaps and star are worked out from just those moves.
+- A flight that you take over from `v` counts as assisted until you undo it to turn 0. The only flight that you can take over unassisted is your own best.
 - Your flight becomes the best exactly when your own move wins it, it isn't assisted, and no best as good stands. Nothing else changes a best, and nothing worsens or removes one.
 
 **The save** (src/app.stet, src/progress.stet, src/save_file.stet, src/main.stet)
-- Whatever you've played, the bytes that are written are accepted, and give back every flight, undo and best, and the sky that you were in. Reading them from the disk is only tested.
+- Whatever you've played, what the game saves is enough to give back every flight, undo and best, and the sky that you were in. Reading it from the disk is only tested.
 - Converting an older save keeps all of each sky's flights and its best, and marks none as assisted. Reading its bytes is only tested, on two saves that the older game wrote.
 - After any change, the game doesn't count as saved until a write of all of it has succeeded. How soon it writes is only tested.
 - The save is only ever written by the library's `io.save`, which replaces a file whole.
-- In a run with a save, nothing is written to it until it has been locked, and found to be missing or sound.
+- Nothing is written to the save until the game has taken a lock, and has either loaded the save or concluded that there's none. That it never mistakes a damaged or unreadable save for none, and that the lock keeps other copies out for the whole run, are only tested.
 
-Playing a turn never panics. That isn't proved of reading a map, of the advice or of drawing.
+The rules of a turn never panic. That isn't proved of the rest of the game, such as reading a map or a save, the advice or drawing.
 
 ## What's only tested
 - The numbers that the claims take from the code: each species' range, patience, ceiling and speeds, and the height of the thin air. The claims also share its measure of how near a target is (`gap`), and of when a bird is free (`Aim.is_done`).
