@@ -41,3 +41,28 @@ In a copy, I made these five slips together, and `stet prove` still passed. I di
 - Ctrl-Q quits without asking.
 - The animation's timer plays a turn.
 - A fleeing hawk makes for the edge of the sky, and not for its refuge.
+
+## 2027-01-07, second review, at ef2d62d
+I looked where the first review didn't: the birds' states, the advice, a disk that refuses, and quitting twice. I found one new bug, which loses a crown but in practice needs a slow disk. The code hasn't changed since the first review, and I didn't try its bugs again.
+
+### Bugs
+1. **A second Ctrl-C, while the game is quitting, loses all that's unsaved, with no message.**
+   - Input: make each sync take 0.2 s (`strace -D -I never -f -o /dev/null -e inject=fsync,fdatasync:delay_enter=200000 tmp/main --save FILE`). Open a save that has The Barnyard after `dsssssssssssssssdsssssswwssssssss`. Press Enter and `w`, which wins. Press Ctrl-C 0.1 s later, and again 0.1 s after that.
+   - Right: the next run has the crown, the star and a best of 34 turns, as it does after one Ctrl-C. NOTES.md says that "however the game ends, short of a kill", it writes what's unsaved or prints why it couldn't. The ticket for saves (a8a66eb) says "Quitting by Esc or Ctrl-C loses nothing."
+   - It did: printed nothing, and the next run had turn 33, with no crown and no best, in five runs of five.
+   - The keys needn't be quick. With syncs of 0.5 s, I lost the win with half a second between each of the last `s`, `w`, Ctrl-C and Ctrl-C. Without strace, on this machine's fast disk, I lost it with the two Ctrl-Cs 1 ms apart, but not 3 ms apart.
+   - After "Not saved", it can lose a whole flight. With syncs of 0.2 s, I moved the save's folder away on turn 1, won, and put the folder back. One Ctrl-C saved the win, and two left the save on turn 1.
+
+### Gaps, for the owner to decide
+- **"[t] lures a hawk" is offered even where it's sure to lose.** In Hawk Gorge, `wasssqqqssttteztsttscq` gives the offer. `t` fills her carrier's count, and drops her with no wingbeats. Her only move then is to fall, and she's caught. `sss` in place of `t` puts her safely on the crow. Should the offer be left out, or warn, when the taunt would shake her off?
+- **A hawk that's about to catch her can be listed as "looks for you".** See The Rookery after `wwwdswsssssseewsesssssssssw`, where she'll fall onto the hawk. NOTES.md's wording allows it, and the line under the sky does say "A hawk is about to strike!"
+- **The crow can stay under a perched hawk for good.** In Hawk Gorge, after `wwasssssqqqssea` and 100 rests, it hangs at height 11 below the left hawk, and the other hawk keeps turning the pigeon back from its grain. That follows from NOTES.md's rules, but waiting never ends it, and nothing says so. In my model, a further `qqtdssqq` frees the crow.
+
+### What I tried
+I ran the built program on a pseudo-terminal, and read its screen back.
+- I copied the rules into a model, and searched all of The Barnyard's 1.4 million states, and the first 60 million or more of each other sky's. The model agreed with the program's screen at the end of all 1,050 flights that I compared.
+  - From each state, if the birds are left alone, an eagle goes on reaching the summit, and no hawk or pigeon stays pinned away from its home.
+  - Par is the shortest win in four skies. Hawk Gorge's search got only to turn 33, short of any win.
+- Opens, reads, locks, syncs and renames that fail, by strace's injected errors, and a limit on the file's size. The game refused to start or said "Not saved", and the save stayed whole. I ran as root too, so real permissions are still untried.
+- Closing a tmux session around bash and the game just after a win, and SIGTERM or SIGHUP twice during a slow write. None lost the win. A kill with a key held down lost only the last 0.2 s.
+- Paths with `.`, `..` and a slash at the end, Caps Lock, pastes, other terminals' key codes, and bytes that aren't UTF-8. It also ran with no TERM, with NO_COLOR, and in windows from 1 by 1 to 1000 by 300. Nothing panicked.
