@@ -465,3 +465,40 @@ test "whatever goes wrong with the disk or the power, the save is a whole one" w
     expect turn == "2" or (not is_saved and (turn == "0" or turn == "1"))
   })
 }
+
+const barnyard_won = "▸ 1. The Barnyard ♛★ 34 turns, 5 flaps Par 34 Turn 34, crowned"
+
+// Ctrl-C is a key while the game has the screen, and a signal once it has given that back. The
+// simulated terminal would go on sending the key.
+fn press_ctrl_c(game: HostProcess) {
+  if game.exit_code() is not none { return }
+  if game.terminal_output().contains("\x1b[?1049l") {
+    game.signal(:int)
+  } else {
+    game.type_text("\x03")
+  }
+}
+
+// Plays all of a win but its last flap, `w`, and waits for that to be saved.
+fn about_to_win() -> HostProcess {
+  game = begin()
+  expect top_line_after(game, thrifty_barnyard[..33]).ends_with("Turn 33")
+  game
+}
+
+test "on a slow disk, more presses of Ctrl-C don't lose a win" with scenarios {
+  (presses, gap) = each((2, 100ms), (10, 50ms))
+  at_home(() => {
+    game = about_to_win()
+    set_disk_fault(:slow(200ms))
+    game.type_text("w")
+    for _ in 0..presses {
+      wait(gap)
+      press_ctrl_c(game)
+    }
+
+    expect game.wait_for_exit(2s) == 130
+    set_disk_fault(:ok)
+    expect barnyard_row() == barnyard_won
+  })
+}
