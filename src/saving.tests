@@ -502,3 +502,39 @@ test "on a slow disk, more presses of Ctrl-C don't lose a win" with scenarios {
     expect barnyard_row() == barnyard_won
   })
 }
+
+type WayOut = escape | ctrl_c | terminate | hang_up
+
+fn ask_to_quit(game: HostProcess, way: WayOut) {
+  match way {
+    :escape => if press(game, escape).contains(question) { game.type_text("y") }
+    :ctrl_c => press_ctrl_c(game)
+    :terminate => game.signal(:term)
+    :hang_up => game.signal(:hup)
+  }
+}
+
+test "however she quits, and however often, she's told if her last move is lost" with scenarios {
+  first = each(WayOut.all)
+  again = each(WayOut.ctrl_c, :terminate, :hang_up)
+  fault = each(scenarios.DiskFault.full, :slow(200ms), :slow(3s))
+
+  // She first asks before that move's write has begun, or during it.
+  delay = each(100ms, 300ms)
+  at_home(() => {
+    game = begin()
+    _ = top_line_after(game, "ds")
+    set_disk_fault(fault)
+    game.type_text("s")
+    wait(delay)
+    ask_to_quit(game, first)
+    for _ in 0..50 {
+      if game.wait_for_exit(250ms) is none { ask_to_quit(game, again) }
+    }
+
+    is_lost = fault is :full
+    expect game.exit_code() is not none and game.stderr().contains("wren: not saved: ") == is_lost
+    set_disk_fault(:ok)
+    expect barnyard_row().ends_with(if is_lost { "Turn 2" } else { "Turn 3" })
+  })
+}
