@@ -19,6 +19,7 @@
 13. Every par can be reached.
 14. What I take over is exactly what was on the screen: the turn, my wingbeats, every bird and every count.
 15. A save that opens today still opens, with everything in it as it was. So the five skies' maps and the birds' habits stay as they are, and a changed map would be a new sky.
+16. However I quit, short of a kill, what I've played is saved or I'm told why not.
 
 ## Other rules
 - The sky moves one turn for each move of the player's, and never by itself.
@@ -53,6 +54,7 @@
 - Every sky is open from the start. Watching a demonstration doesn't count as a win.
 - A change is a turn, an undo, a retry, a takeover or a change of sky. There's no save until the first one, so until then each run opens on the guide.
 - Ctrl-Z saves before it suspends. However the game ends, short of a kill, it tries once more to write what's unsaved. If that fails it prints why, and its exit status is the same.
+- Ctrl-C, Ctrl-\\, SIGTERM and SIGHUP do nothing during that last write, however long it takes. But a signal that comes before it turns into a kill if the game can't leave the screen within 5 seconds.
 - The game makes no folders. It also won't start if it can't lock the save, as when the lock's file can't be made in a read-only folder.
 - A save is damaged if it has a move that the rules refuse, or a best that doesn't win.
 - Giving both `--save` and `--no-save` exits with status 2, as any wrong option does.

@@ -38,7 +38,7 @@ A sky's best is your own win with the fewest turns, and then the fewest flaps. I
 ## Saving
 The save is `.wren-save` in your home folder. It has each sky's flight with its undo and retries, each best, and the sky that you're in. With a save the game opens on the list of skies, and without one on the guide. Saves from earlier versions of the game still open.
 
-A change is written a fifth of a second after you make it, and at once if you quit or suspend the game. If a write fails you play on, and the top line says "Not saved" until one succeeds. Each change tries again, and so does Esc.
+A change is written a fifth of a second after you make it, and at once if you quit or suspend the game. However often you press Ctrl-C, the game finishes that last write, or prints why it couldn't. If a write fails you play on, and the top line says "Not saved" until one succeeds. Each change tries again, and so does Esc.
 
 The game won't start if the save is unreadable, damaged or not a save, if another copy is using it, if it can't be locked, or if there's no folder for it. It says why, exits with status 1 and leaves the file alone. To start afresh, move the save away.
 
@@ -98,6 +98,7 @@ The rules of a turn never panic. That isn't proved of the rest of the game, such
 - That each sky still gives the same flights, by a fingerprint of its route and of random moves off it.
 - Which key does what, the advice and the handling of the terminal. Generated runs of moves, undo, retries, changes of sky, demonstrations and takeovers are compared with a model that keeps every game and every win.
 - That a save that's cut short or changed in any one byte is refused, that a second copy is kept out, and that `--no-save` touches no file.
+- That the last write is finished, however you quit and however often.
 - That the save stays whole through a kill, a power cut or a failing disk, on a simulated machine.
 
 ## What's checked at run time

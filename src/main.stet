@@ -5,7 +5,9 @@ import cli
 import io
 import screen_io { ScreenIo }
 import settings
+import sockets
 import terminal
+import unix
 import extra/term_ui as ui
 import ./app { App }
 import ./save_file { Unusable }
@@ -21,33 +23,42 @@ Options is cli.Cli
 
 claim never uses files except [save_file.lock, save_file.load, save_file.store]
 
-// How long the program has to finish after a signal such as SIGTERM.
+// How long the game has to leave the screen after a signal such as SIGTERM.
 const time_to_stop = 5s
 
-// Takes over the terminal, runs the view until it ends, and then puts the terminal back.
-fn run_on_screen(edit app: App) -> ui.Ending {
+// Takes over the terminal, runs the view until it ends, and then puts the terminal back. Returns
+// the exit code, and the signal that ended the view if one did.
+fn run_on_screen(edit app: App) -> (u8, unix.SignalKind?) {
   (ending, received) = terminal.full_screen(time_to_stop, screen => with ScreenIo = screen.io() {
     ui.run(
       edit app,
       ui.Options { uses_mouse: false },
       (edit draft, edit provider) => with ui.View = edit provider { view.show(edit draft) },
     )
-  })
-
-  // If a signal stopped the program, it exits by that signal once main has returned.
-  if received is some(signal) { Signals.exit_with_signal(signal) }
-  ending
-}
-
-fn play(edit app: App) -> u8 {
-  ending = run_on_screen(edit app) catch e {
-    return io.report(1, "wren: can't use the terminal: {e}")
+  }) catch e {
+    return (io.report(1, "wren: can't use the terminal: {e}"), none)
   }
 
   match ending {
-    :quit => 0
-    :interrupted => 130  // as a shell reports Ctrl-C
+    :quit => (0, received)
+    :interrupted => (130, received)  // as a shell reports Ctrl-C
   }
+}
+
+fn play(edit app: App) -> u8 {
+  // Once the terminal is put back, Ctrl-C is a signal, and no signal may cut the last write short.
+  // They're ignored from the start so that there's no gap. `full_screen` still gets them.
+  sockets.ignore_signals([:int, :quit, :term, :hup], () => {
+    (exit_code, received) = run_on_screen(edit app)
+
+    // Ctrl-C or a signal can end the game before the view has saved.
+    app.save()
+    if app.save_failure is some(cause) { Log.line("wren: not saved: {cause}") }
+
+    // This sets a time limit for main to return, so it has to come after the write.
+    if received is some(signal) { Signals.exit_with_signal(signal) }
+    exit_code
+  })
 }
 
 fn play_with_save(chosen: cli.File?) -> u8 {
@@ -64,12 +75,7 @@ fn play_with_save(chosen: cli.File?) -> u8 {
     none => App.new(path)
   }
 
-  exit_code = play(edit app)
-
-  // Ctrl-C or a signal can end the game before the view has saved.
-  app.save()
-  if app.save_failure is some(cause) { Log.line("wren: not saved: {cause}") }
-  exit_code
+  play(edit app)
 }
 
 fn main() -> u8 {
