@@ -2,8 +2,8 @@
 import file_details
 import extra/tui
 import server/scenarios {
-  HostProcess, main_host, read_file_bytes, run_command, set_disk_fault, start_command, wait,
-  write_file,
+  HostProcess, main_host, read_file_bytes, remove_file, run_command, set_disk_fault, start_command,
+  wait, write_file,
 }
 import ./flights { at_par, slow_rookery, thrifty_barnyard }
 import ./main
@@ -536,5 +536,63 @@ test "however she quits, and however often, she's told if her last move is lost"
     expect game.exit_code() is not none and game.stderr().contains("wren: not saved: ") == is_lost
     set_disk_fault(:ok)
     expect barnyard_row().ends_with(if is_lost { "Turn 2" } else { "Turn 3" })
+  })
+}
+
+const changed_message = "wren: not saved: the save changed while the game ran"
+
+// Returns the bytes of another save, in which the barnyard has been won.
+fn backup_with_crown() -> List<u8> {
+  game = begin("--save backup")
+  _ = press(game, thrifty_barnyard)
+  quit(game)
+  read_file_bytes("backup") else panic("nothing was saved")
+}
+
+test "a save that's replaced while the game runs is left alone, and she's told" with scenarios {
+  (is_backup, has_written) = (each(true, false), each(true, false))
+  at_home(() => {
+    other = if is_backup { backup_with_crown() } else { copy "hello".bytes }
+    game = begin()
+    if has_written { _ = top_line_after(game, "d") }
+    write_file(home_save, other)
+    expect top_line_after(game, if has_written { "s" } else { "ds" }).ends_with("Turn 2 Not saved")
+    expect press(game, escape).contains(question)
+    game.type_text("y")
+    expect game.wait_for_exit(1s) == 0 and game.stderr().contains(changed_message)
+    expect read_file_bytes(home_save) == other
+  })
+}
+
+test "once the other file is moved away, or hers is put back, the next try works" with scenarios {
+  is_put_back = each(false, true)
+  at_home(() => {
+    backup = backup_with_crown()
+    game = begin()
+    _ = top_line_after(game, "d")
+    own = read_file_bytes(home_save) else panic("nothing was saved")
+    write_file(home_save, backup)
+    expect top_line_after(game, "s").ends_with("Turn 2 Not saved")
+
+    if is_put_back { write_file(home_save, own) } else { remove_file(home_save) }
+    expect top_line_after(game, "s").ends_with("Turn 3")
+    quit(game)
+    expect barnyard_row() == "▸ 1. The Barnyard · Par 34 Turn 3"
+  })
+}
+
+test "with the lock removed, the first copy doesn't write over a second copy's win" with scenarios {
+  at_home(() => {
+    first = begin()
+    _ = top_line_after(first, "d")
+    remove_file("{home_save}.lock")
+    second = launch()
+    _ = press(second, "\r" + thrifty_barnyard[1..])
+    quit(second)
+
+    expect top_line_after(first, "s").ends_with("Turn 2 Not saved")
+    press_ctrl_c(first)
+    expect first.wait_for_exit(1s) == 130 and first.stderr().contains(changed_message)
+    expect barnyard_row() == barnyard_won
   })
 }
