@@ -1,9 +1,10 @@
 // These tests run the real main on a simulated machine, with a disk and a terminal for each copy.
 import file_details
+import random
 import extra/tui
 import server/scenarios {
-  HostProcess, main_host, read_file_bytes, remove_file, run_command, set_disk_fault, start_command,
-  wait, write_file,
+  DiskFault, HostProcess, main_host, read_file_bytes, remove_file, run_command, set_disk_fault,
+  start_command, wait, write_file,
 }
 import ./flights { at_par, slow_rookery, thrifty_barnyard }
 import ./main
@@ -517,7 +518,7 @@ fn ask_to_quit(game: HostProcess, way: WayOut) {
 test "however she quits, and however often, she's told if her last move is lost" with scenarios {
   first = each(WayOut.all)
   again = each(WayOut.ctrl_c, :terminate, :hang_up)
-  fault = each(scenarios.DiskFault.full, :slow(200ms), :slow(3s))
+  fault = each(DiskFault.full, :slow(200ms), :slow(3s))
 
   // She first asks before that move's write has begun, or during it.
   delay = each(100ms, 300ms)
@@ -594,5 +595,62 @@ test "with the lock removed, the first copy doesn't write over a second copy's w
     press_ctrl_c(first)
     expect first.wait_for_exit(1s) == 130 and first.stderr().contains(changed_message)
     expect barnyard_row() == barnyard_won
+  })
+}
+
+// Puts those bytes in the save's place, or with none removes it.
+fn put_in_place(contents: List<u8>?) {
+  if contents is some(other) {
+    write_file(home_save, other)
+  } else if read_file_bytes(home_save) is not none {
+    remove_file(home_save)
+  }
+}
+
+test "through any changes and faults, the game writes over its own save and no other"
+    with scenarios {
+  var rng = random.new(each(0..6))
+
+  // After one good sync the file has been replaced, and the write then fails all the same.
+  faults: List<DiskFault> = [:ok, :ok, :full, :error, :error_after(1)]
+  at_home(() => {
+    backup = backup_with_crown()
+    game = begin()
+    _ = top_line_after(game, "d")
+    earlier = read_file_bytes(home_save)
+    _ = top_line_after(game, "s")
+    var own = read_file_bytes(home_save) else panic("nothing was saved")
+    for _ in 0..40 {
+      var altered = copy own
+      altered[rng.below(own.size)] ^= 1
+      others: List<List<u8>?> = [
+        backup,
+        earlier,
+        altered,
+        own + [0],
+        own[..own.size - 1],
+        List<u8>(),
+      ]
+      match rng.below(6) {
+        0 => put_in_place(others[rng.below(others.size)])
+        1 => put_in_place(none)
+        2 | 3 => put_in_place(own)
+        else => {}
+      }
+
+      before = read_file_bytes(home_save)
+      fault = faults[rng.below(faults.size)]
+      set_disk_fault(fault, optional: true)
+      is_saved = not top_line_after(game, "s").ends_with("Not saved")
+      set_disk_fault(:ok)
+      after = read_file_bytes(home_save)
+      if before is none or before == own {
+        expect is_saved == (fault is :ok)
+        if is_saved { expect after != before }
+        if after is some(written) { own = written }
+      } else {
+        expect after == before and not is_saved
+      }
+    }
   })
 }
