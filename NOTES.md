@@ -1,6 +1,7 @@
 # Notes
 
 ## Open questions
+- Should quitting say so if the save was replaced or removed after the last write, with no change since? The ticket makes a changed save a failed write, and here there's nothing to write. So for now the game quits unasked and leaves the file as it finds it, though it no longer has what was played (rule 16).
 - Should a win count after taking over from `v`? The ticket doesn't say, and rule 12 says that a best is a flight that I flew myself. So for now it sets no best, and earns no crown or star. A win after taking over from `b` does count, since every move in it is the player's.
 
 ## Rules that must always hold
@@ -20,6 +21,7 @@
 14. What I take over is exactly what was on the screen: the turn, my wingbeats, every bird and every count.
 15. A save that opens today still opens, with everything in it as it was. So the five skies' maps and the birds' habits stay as they are, and a changed map would be a new sky.
 16. However I quit, short of a kill, what I've played is saved or I'm told why not.
+17. The game never writes over a save that something else changed, unless that happens in the instant of its own write.
 
 ## Other rules
 - The sky moves one turn for each move of the player's, and never by itself.
@@ -55,6 +57,7 @@
 - A change is a turn, an undo, a retry, a takeover or a change of sky. There's no save until the first one, so until then each run opens on the guide.
 - Ctrl-Z saves before it suspends. However the game ends, short of a kill, it tries once more to write what's unsaved. If that fails it prints why, and its exit status is the same.
 - Ctrl-C, Ctrl-\\, SIGTERM and SIGHUP do nothing during that last write, however long it takes. But a signal that comes before it turns into a kill if the game can't leave the screen within 5 seconds.
+- A save has changed if its bytes aren't those that this run last read or wrote, whatever its dates are. So an earlier save of this very run counts as changed, as does a folder or a pipe in its place. What a failed write of the game's left there doesn't.
 - The game makes no folders. It also won't start if it can't lock the save, as when the lock's file can't be made in a read-only folder.
 - A save is damaged if it has a move that the rules refuse, or a best that doesn't win.
 - Giving both `--save` and `--no-save` exits with status 2, as any wrong option does.

@@ -40,6 +40,8 @@ The save is `.wren-save` in your home folder. It has each sky's flight with its 
 
 A change is written a fifth of a second after you make it, and at once if you quit or suspend the game. However often you press Ctrl-C, the game finishes that last write, or prints why it couldn't. If a write fails you play on, and the top line says "Not saved" until one succeeds. Each change tries again, and so does Esc.
 
+If something else changes the save while the game runs, as when you copy in a backup, the game leaves it alone, and neither loads nor merges it. That counts as a failed write, and on quitting the game prints that the save changed. Move the file away, or put it back as it was, and the next try succeeds. The game looks just before it replaces the file, so it can't see a replacement that's made in that instant, and writes over it.
+
 The game won't start if the save is unreadable, damaged or not a save, if another copy is using it, if it can't be locked, or if there's no folder for it. It says why, exits with status 1 and leaves the file alone. To start afresh, move the save away.
 
 The lock is on an empty file beside the save, with `.lock` added to its name. That file stays, and keeps nobody out once the game has ended or been killed. Don't remove it while the game runs.
@@ -84,7 +86,7 @@ These hold for every turn of any sky. They say what each action does, such as a 
 - Whatever you've played, what the game saves is enough to give back every flight, undo and best, and the sky that you were in. Reading it from the disk is only tested.
 - Converting an older save keeps all of each sky's flights and its best, and marks none as assisted. Reading its bytes is only tested, on two saves that the older game wrote.
 - After any change, the game doesn't count as saved until a write of all of it has succeeded. How soon it writes is only tested.
-- The save is only ever written by the library's `io.save`, which replaces a file whole.
+- The save is only ever written by the library's `replace_if_unchanged`, which replaces a file whole, and only if it's still what the game expects. The game only ever expects no file, or one with the checksum of a version that it has noted as its own. After a write fails, both the old version and the new are among those. That the notes have just what this run last read or wrote is only tested.
 - Nothing is written to the save until the game has taken a lock, and has either loaded the save or concluded that there's none. That it never mistakes a damaged or unreadable save for none, and that the lock keeps other copies out for the whole run, are only tested.
 
 The rules of a turn never panic. That isn't proved of the rest of the game, such as reading a map or a save, the advice or drawing.
@@ -98,6 +100,7 @@ The rules of a turn never panic. That isn't proved of the rest of the game, such
 - That each sky still gives the same flights, by a fingerprint of its route and of random moves off it.
 - Which key does what, the advice and the handling of the terminal. Generated runs of moves, undo, retries, changes of sky, demonstrations and takeovers are compared with a model that keeps every game and every win.
 - That a save that's cut short or changed in any one byte is refused, that a second copy is kept out, and that `--no-save` touches no file.
+- That a save that's changed during a run is left alone, and that the game never refuses its own, under random changes and disk faults.
 - That the last write is finished, however you quit and however often.
 - That the save stays whole through a kill, a power cut or a failing disk, on a simulated machine.
 

@@ -6,7 +6,7 @@ import ./levels { Level }
 import ./logbook { Flight, Logbook, flown, is_legal, is_sound }
 import ./progress { Progress }
 import ./route
-import ./save_file
+import ./save_file { OwnVersions }
 import ./score { Score }
 
 pub type LevelIndex = Int where 0 <= it < levels.all.size
@@ -44,6 +44,7 @@ pub type App {
   pub readonly beat: Size = 0,
   // With no path, nothing is saved.
   pub readonly save_path: Path?,
+  own_versions: OwnVersions = OwnVersions(),
   // Whether the progress has changed since the last try at saving it.
   pub readonly has_changes: Bool = false,
   // Why that try failed.
@@ -94,6 +95,7 @@ pub type App {
   // Every change is noted, and only a try at saving clears that or a failure.
   claim every pub method except [save] {
     identical(@save_path, old @save_path)
+      and identical(@own_versions, old @own_versions)
       and @save_failure == old @save_failure
       and if old @has_changes or @logbooks != old @logbooks or @level_index != old @level_index {
         @has_changes
@@ -127,7 +129,11 @@ spec fn is_genuine(saved: Progress) -> Bool {
 }
 
 // Carries on from a save, at the list of skies. Returns none if no player could have made it.
-pub fn App.restore(take saved: Progress, take save_path: Path) -> App? {
+pub fn App.restore(
+  take saved: Progress,
+  take save_path: Path,
+  take own_versions: OwnVersions,
+) -> App? {
   claim if result is some(app) { app.progress() == old saved and app.is_saved() }
   claim if is_genuine(old saved) { result is not none }
 
@@ -145,6 +151,7 @@ pub fn App.restore(take saved: Progress, take save_path: Path) -> App? {
     game,
     logbooks: saved.logbooks,
     save_path,
+    own_versions,
   }
 
   app.open_list()
@@ -152,12 +159,12 @@ pub fn App.restore(take saved: Progress, take save_path: Path) -> App? {
 }
 
 // Whatever the player has done, the bytes that are saved are accepted, and bring it all back.
-pub proof fn comes_back(app: App, path: Path) {
+pub proof fn comes_back(app: App, path: Path, own_versions: OwnVersions) {
   claim if progress.encode(app.progress()) returns contents {
     progress.decode(contents) == app.progress()
   }
 
-  claim if App.restore(app.progress(), path) returns restored {
+  claim if App.restore(app.progress(), path, own_versions) returns restored {
     restored is some(back) and back.logbooks == app.logbooks and back.level_index == app.level_index
   }
 }
@@ -168,8 +175,14 @@ pub fn App.progress(self) -> Progress {
 
 // Writes the progress, unless the save already holds it.
 pub fn App.save(edit self) {
-  claim identical(self, App { ..old self, has_changes: false, save_failure: @save_failure })
-  claim before save_file.store(path, latest) {
+  claim identical(self, App {
+    ..old self,
+    own_versions: @own_versions,
+    has_changes: false,
+    save_failure: @save_failure,
+  })
+
+  claim before save_file.store(path, latest, _) {
     identical(old @save_path, path) and latest == (old self).progress()
   }
 
@@ -177,7 +190,7 @@ pub fn App.save(edit self) {
 
   if @save_path is some(path) and not @is_saved() {
     @save_failure = none
-    save_file.store(path, @progress()) catch e { @save_failure = e }
+    save_file.store(path, @progress(), edit @own_versions) catch e { @save_failure = e }
   }
 
   @has_changes = false

@@ -19,7 +19,9 @@ fn sample() -> App {
   app
 }
 
-fn reopened(saved: [u8]) -> App? { App.restore(try progress.decode(saved), "save") }
+fn reopened(saved: [u8]) -> App? {
+  App.restore(try progress.decode(saved), "save", OwnVersions())
+}
 
 test "a save brings back every flight, undo and best, and opens on the list" (
   flights: List<(List<Action>, i8)>,

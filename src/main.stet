@@ -53,7 +53,7 @@ fn play(edit app: App) -> u8 {
 
     // Ctrl-C or a signal can end the game before the view has saved.
     app.save()
-    if app.save_failure is some(cause) { Log.line("wren: not saved: {cause}") }
+    if app.save_failure is some(cause) { Log.line("wren: not saved: {save_file.explain(cause)}") }
 
     // This sets a time limit for main to return, so it has to come after the write.
     if received is some(signal) { Signals.exit_with_signal(signal) }
@@ -63,7 +63,7 @@ fn play(edit app: App) -> u8 {
 
 fn play_with_save(chosen: cli.File?) -> u8 {
   // Nothing is written until the save has been locked, and found to be missing or sound.
-  claim before save_file.store(_, _) {
+  claim before save_file.store(_, _, _) {
     save_file.lock returned _
       and (last save_file.load returned none or App.restore returned some(_))
   }
@@ -71,7 +71,8 @@ fn play_with_save(chosen: cli.File?) -> u8 {
   path = chosen?.path() else settings.path("HOME/.wren-save") else fail Unusable.no_home
   _lock = save_file.lock(path)
   var app = match save_file.load(path) {
-    some(saved) => App.restore(saved, path) else fail Unusable.damaged(path)
+    some((saved, own_versions)) =>
+      App.restore(saved, path, own_versions) else fail Unusable.damaged(path)
     none => App.new(path)
   }
 

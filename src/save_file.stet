@@ -1,7 +1,12 @@
 // The save on the disk. No other module uses files.
+import file_changes { Snapshot }
 import file_details
 import io
+import sha256 { sha256 }
 import ./progress { Progress }
+
+// The usual one, less the umask. Without it, a new save would be private to its owner.
+const new_file_mode = 0o666
 
 // Why the game won't start.
 pub type Unusable =
@@ -45,11 +50,19 @@ pub fn lock(path: Path) -> io.Lock {
   }
 }
 
-// Returns none if there's no save yet.
-pub fn load(path: Path) -> Progress? {
-  claim never uses files except [files.read]
+// What this run last read or wrote in the save, and so may replace. There can be several versions,
+// since a write that fails may have replaced the file all the same.
+pub type OwnVersions { digests: List<[u8; 32]> = [] }
 
-  contents = {
+pub fn OwnVersions.new() -> OwnVersions { OwnVersions {} }
+
+fn OwnVersions.only(contents: [u8]) -> OwnVersions { OwnVersions { digests: [sha256(contents)] } }
+
+fn OwnVersions.has(self, contents: [u8]) -> Bool { @digests.has(sha256(contents)) }
+
+// Returns none if there's no file.
+fn read_contents(path: Path) -> List<u8>? {
+  {
     // The name may be that of a pipe or of some huge file, so it isn't simply read.
     file = file_details.open_regular_file(path)
     if file.read_exact(0, progress.heading.size) != progress.heading.bytes {
@@ -61,18 +74,55 @@ pub fn load(path: Path) -> Progress? {
     if cause.reason is :missing | :not_folder { return none }
     fail Unusable.unreadable(cause)
   }
-
-  progress.decode(contents) else fail Unusable.damaged(path)
 }
 
-pub fn store(path: Path, latest: Progress) {
-  // `io.save` leaves the old file or the new one, and never a part.
-  claim never uses files except [io.save]
-  claim before io.save(to, contents, durable) {
-    identical(to, path) and durable and contents == progress.encode(latest)
+// Returns none if there's no save yet.
+pub fn load(path: Path) -> (Progress, OwnVersions)? {
+  claim never uses files except [files.read]
+
+  contents = try read_contents(path)
+  saved = progress.decode(contents) else fail Unusable.damaged(path)
+  (saved, OwnVersions.only(contents))
+}
+
+// Fails with `:changed`, and writes nothing, if the file is there and isn't one of `own`.
+pub fn store(path: Path, latest: Progress, edit own: OwnVersions) {
+  // `replace_if_unchanged` leaves the old file or the new one, and never a part.
+  claim never uses files except [files.read, Snapshot.replace_if_unchanged]
+  claim before Snapshot.replace_if_unchanged(replaced, to, contents, _) {
+    identical(to, path)
+      and contents == progress.encode(latest)
+      and if replaced.bytes is some(was) { (old own).has(was) }
   }
 
-  claim if succeeds { io.save returned _ }
+  claim if succeeds { Snapshot.replace_if_unchanged returned _ }
 
-  io.save(path, progress.encode(latest))
+  // A write that fails leaves what it found or what it wrote, and the next try may replace either.
+  claim every Snapshot.replace_if_unchanged(replaced, _, contents, _) failed _ {
+    own.has(contents) and if replaced.bytes is some(was) { own.has(was) }
+  }
+
+  found = read_contents(path) catch e {
+    if e is :unreadable(cause) and cause.reason is not :is_folder | :not_file { fail cause }
+    fail io.error(path, :changed)
+  }
+
+  if found is some(was) {
+    if not own.has(was) { fail io.error(path, :changed) }
+    own = OwnVersions.only(was)
+  }
+
+  contents = progress.encode(latest)
+  own.digests.push(sha256(contents))
+  Snapshot { bytes: found }.replace_if_unchanged(path, contents, mode: new_file_mode)
+  own = OwnVersions.only(contents)
+}
+
+// Says why `store` failed.
+pub fn explain(cause: io.Error) -> LogLine {
+  if cause.reason is :changed {
+    "the save changed while the game ran, so {cause.path} was left as it is"
+  } else {
+    "{cause}"
+  }
 }

@@ -598,6 +598,17 @@ test "with the lock removed, the first copy doesn't write over a second copy's w
   })
 }
 
+test "a save that's replaced while a slow write is under way is left alone" with scenarios {
+  at_home(() => {
+    game = about_to_win()
+    set_disk_fault(:slow(1s))
+    _ = top_line_after(game, "w")
+    write_file(home_save, "hello")
+    wait(3s)
+    expect shown(game).contains("Not saved") and read_file_bytes(home_save) == "hello".bytes
+  })
+}
+
 // Puts those bytes in the save's place, or with none removes it.
 fn put_in_place(contents: List<u8>?) {
   if contents is some(other) {
