@@ -9,11 +9,10 @@ import server/scenarios {
 import ./flights { at_par, slow_rookery, thrifty_barnyard }
 import ./main
 import ./old_saves
+import ./player { barnyard_row, begin, escape, launch, press, question, quit, shown, wait_for_turn }
 import ./screen { listed_skies }
 
 const home_save = "home/.wren-save"
-const escape = "\x1b"
-const question = "Quit, and lose your flights and crowns? [y] quits"
 
 fn at_home(scene: fn()) {
   scenarios.run(
@@ -25,45 +24,11 @@ fn at_home(scene: fn()) {
   )
 }
 
-fn shown(game: HostProcess) -> Text {
-  var pane = tui.Pane.new(80, 24, 0)
-  _ = pane.push(game.terminal_output().bytes)
-  pane.frame(0).text()
-}
-
-// Types the keys, and returns the screen before there's been time for a save.
-fn press(game: HostProcess, keys: Str) -> Text {
-  game.type_text(keys)
-  wait(80ms)
-  shown(game)
-}
-
-fn launch(arguments: Str = "") -> HostProcess {
-  game = start_command(arguments, has_terminal: true)
-  wait(100ms)
-  game
-}
-
-// Starts the game with no save, and closes the guide.
-fn begin(arguments: Str = "") -> HostProcess {
-  game = launch(arguments)
-  expect shown(game).contains("Press any key to fly.")
-  _ = press(game, "\r")
-  game
-}
-
-fn quit(game: HostProcess) {
-  _ = press(game, escape)
-  expect game.wait_for_exit(100ms) == 0
-}
-
 fn restart_after(game: HostProcess, keys: Str) -> HostProcess {
   _ = press(game, keys)
   quit(game)
   launch()
 }
-
-fn barnyard_row(arguments: Str = "") -> Text { listed_skies(shown(launch(arguments)))[0] }
 
 fn files() -> Map<Text, List<u8>> { main_host().edit_disk(disk => copy disk.files) }
 
@@ -131,13 +96,6 @@ test "a demonstration that has played to the crown isn't saved" with scenarios {
     back = press(game, escape)
     expect ["Wingbeats", "The Barnyard", "Turn 6\n"].all(text => back.contains(text))
   })
-}
-
-// Waits for a demonstration to show that turn.
-fn wait_for_turn(game: HostProcess, turn: Int) {
-  wait(400ms * (turn - 1))
-  if not shown(game).contains("Turn {turn}\n") { wait(400ms) }
-  expect shown(game).contains("Turn {turn}\n")
 }
 
 test "a flight that's taken over outlasts a change of sky and a restart" with scenarios {
