@@ -51,10 +51,10 @@ fn catch_turn(game: HostProcess, turn: Int) {
   while turn_on(shown(game)) != turn { wait(1ms) }
 }
 
-// Leaves a flight on turn 6, and returns as a demonstration's turn 3 is drawn.
-fn watching_turn_3() -> HostProcess {
+// Plays those moves, and returns as a demonstration's turn 3 is drawn.
+fn watching_turn_3(moves: Str = "dsssss") -> HostProcess {
   game = begin()
-  _ = press(game, "dsssssv")
+  _ = press(game, "{moves}v")
   wait(900ms)
   catch_turn(game, 3)
   game
@@ -103,5 +103,59 @@ test "while a slow write keeps turn 0 on the screen, Enter only goes back" with 
     wait(800ms)
     expect shown(game).contains("one way to win") and turn_on(press(game, "\r")) == 0
     expect turn_in_hand(game) == 3
+  })
+}
+
+type Stall = output | pause | disk
+
+fn set_stalled(game: HostProcess, stall: Stall, is_stalled: Bool) {
+  match stall {
+    :output => Flow.set_stopped(is_stalled)
+    :pause => game.signal(if is_stalled { :stop } else { :cont })
+    :disk => {
+      set_disk_fault(if is_stalled { :slow(500ms) } else { :ok }, optional: true)
+
+      // A demonstration is only under way during a write if it began just after a change.
+      if is_stalled { game.type_text("xsuv") }
+    }
+  }
+}
+
+test "whenever a stall comes, Enter takes the turn on show or else goes back" with scenarios {
+  stall = each(Stall.all)
+
+  // A step comes 400 ms after the last one, and a write 200 ms after a change.
+  start = 1ms * each(0, 185, 195, 205, 385, 395, 399, 401)
+
+  // Both times are from the stall's start.
+  (enter, end) = each((30ms, 60ms), (30ms, 450ms), (420ms, 450ms), (900ms, 3s))
+  with_flow_control(() => {
+    // No demonstration gets as far as turn 40.
+    game = watching_turn_3("s".repeat(40))
+    wait(start)
+    set_stalled(game, stall, true)
+    wait(enter)
+    on_show = turn_on(shown(game))
+    game.type_text("\r")
+    wait(end - enter)
+    set_stalled(game, stall, false)
+    taken = turn_in_hand(game)
+    expect taken == 40 or taken == on_show
+  })
+}
+
+test "once a stall is over, Enter takes over again" with scenarios {
+  stall = each(Stall.all)
+  start = 1ms * each(0, 195, 395)
+  with_flow_control(() => {
+    game = watching_turn_3("s".repeat(40))
+    wait(start)
+    set_stalled(game, stall, true)
+    wait(1250ms)
+    set_stalled(game, stall, false)
+    wait(50ms)
+    on_show = turn_on(shown(game))
+    game.type_text("\r")
+    expect turn_in_hand(game) == on_show
   })
 }
