@@ -22,6 +22,7 @@
 15. A save that opens today still opens, with everything in it as it was. So the five skies' maps and the birds' habits stay as they are, and a changed map would be a new sky.
 16. However I quit, short of a kill, what I've played is saved or I'm told why not.
 17. The game never writes over a save that something else changed, unless that happens in the instant of its own write.
+18. Enter never hands me a turn that wasn't on the screen.
 
 ## Other rules
 - The sky moves one turn for each move of the player's, and never by itself.
@@ -46,6 +47,7 @@
 - Undo takes back the whole turn, birds and wingbeats alike, as often as the player likes. It never changes the sky that she's in, and never takes back a best.
 - A retry is one step of undo. Once every turn since `r` is undone, one more `u` brings back the flight that was given up, even if it had ended, and undo goes on through that flight and earlier retries. `r` on turn 0 does nothing.
 - Taking over gives up the flight that was under way, as a retry does. Once the turns that were shown are undone, one more `u` brings it back. A flight on turn 0 leaves nothing to bring back.
+- A demonstration waits while the terminal takes no output, though by then it may be one turn ahead of the screen.
 - A flight that's taken over from `v` is assisted until it's undone to turn 0, even after a retry that's undone, a change of sky or a restart. If it wins, the banner says "A win with help sets no best.", and gives the best that stands or "No best yet". The list says that the flight is crowned, but gives the sky no crown for it.
 - Each sky keeps its own flight, with its undo, and `n`, `p` and the list go to that sky as it was left, but with no bird watched. Watching `v` or `b` changes none of this. In the list, Enter on the sky that she's in does just what Esc does.
 - "New best" stays on the banner until she leaves that turn, by undo, a retry, another sky or a demonstration. When she comes back to it, the banner gives the best that stands.

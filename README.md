@@ -30,6 +30,8 @@ The game doesn't tell you when a flight can no longer be won. On a high ledge wi
 ## Taking over
 While `v` or `b` plays, Enter hands you the wren on the turn that's on the screen, and the sky waits for you. On turn 0 and at the crown it only goes back, as any other key does. `u` goes back through the turns that were shown, and one more `u` brings back the flight that you had under way. The new flight is kept and saved like any other.
 
+If the terminal, the disk or the game stalls, and leaves the game unsure which turn you were looking at, Enter only goes back too. A turn counts as on the screen once the terminal has taken it, give or take 40 ms. The game can't know of any delay beyond the terminal, so on a slow network Enter can still give you a later turn than you saw.
+
 A best is a flight that you flew yourself. So a win that you took over from `v` sets no best, and earns no crown or star, unless you first undid all of the turns that were shown. One that you took over from `b` counts as usual.
 
 ## Bests and par
@@ -73,7 +75,7 @@ These hold for every turn of any sky. They say what each action does, such as a 
 **Your flights** (src/app.stet, src/view.stet)
 - A retry keeps the flight that you give up. Undo takes back your last turn, or on turn 0 brings back the last flight that you gave up. Neither changes the sky that you're in, or any other sky's flights.
 - Changing skies, using the list and watching a demonstration leave every flight and best as it was.
-- Taking over gives you the game on the turn that the demonstration has reached, and its moves so far become your flight. It keeps the flight that you give up, and changes no other sky. It isn't proved that this is the turn on the screen, and if the terminal or the game stalls, it can be a later one (see REVIEWS.md).
+- Taking over gives you the game on the turn that the demonstration has reached, and its moves so far become your flight. It keeps the flight that you give up, and changes no other sky. Enter takes over only when the game has judged that this turn was on the screen. That it judges rightly is only tested.
 - Outside a demonstration, the game is exactly the one that your flight's moves give from the start of the sky, however you came back to it. That it waits for you, and never moves by itself, is only tested.
 - While you have anything unsaved, the only key that quits is `y`, in answer to "Quit, and lose your flights and crowns?". The proof leaves out keys with Ctrl, Alt or Shift, and Ctrl-C always quits.
 
@@ -99,6 +101,7 @@ The rules of a turn never panic. That isn't proved of the rest of the game, such
 - That each sky can be won from its start, and in its par, by playing a flight that does it, and that an eagle reaches its summit.
 - That each sky still gives the same flights, by a fingerprint of its route and of random moves off it.
 - Which key does what, the advice and the handling of the terminal. Generated runs of moves, undo, retries, changes of sky, demonstrations and takeovers are compared with a model that keeps every game and every win.
+- That Enter gives the turn on the screen or goes back, when the terminal, the disk or the game stalls at various points of a step.
 - That a save that's cut short or changed in any one byte is refused, that a second copy is kept out, and that `--no-save` touches no file.
 - That a save that's changed during a run is left alone, and that the game never refuses its own, under random changes and disk faults.
 - That the last write is finished, however you quit and however often.

@@ -11,6 +11,7 @@ import unix
 import extra/term_ui as ui
 import ./app { App }
 import ./save_file { Unusable }
+import ./sightline { Relay, Sightline, Tracker, Traffic }
 import ./view
 
 // The Wren Goes Higher: climb the sky by hopping from bird to bird.
@@ -26,15 +27,21 @@ claim never uses files except [save_file.lock, save_file.load, save_file.store]
 // How long the game has to leave the screen after a signal such as SIGTERM.
 const time_to_stop = 5s
 
-// Takes over the terminal, runs the view until it ends, and then puts the terminal back. Returns
-// the exit code, and the signal that ended the view if one did.
-fn run_on_screen(edit app: App) -> (u8, unix.SignalKind?) {
-  (ending, received) = terminal.full_screen(time_to_stop, screen => with ScreenIo = screen.io() {
+fn run_view(edit app: App) -> ui.Ending {
+  with Sightline, Traffic = Tracker(Clock.monotonic()), ScreenIo = Relay {} {
     ui.run(
       edit app,
       ui.Options { uses_mouse: false },
       (edit draft, edit provider) => with ui.View = edit provider { view.show(edit draft) },
     )
+  }
+}
+
+// Takes over the terminal, runs the view until it ends, and then puts the terminal back. Returns
+// the exit code, and the signal that ended the view if one did.
+fn run_on_screen(edit app: App) -> (u8, unix.SignalKind?) {
+  (ending, received) = terminal.full_screen(time_to_stop, screen => with ScreenIo = screen.io() {
+    run_view(edit app)
   }) catch e {
     return (io.report(1, "wren: can't use the terminal: {e}"), none)
   }

@@ -10,6 +10,7 @@ import ./picture
 import ./roster
 import ./route
 import ./scenery { dark_frame, gold, ink, muted, on_ink, pale }
+import ./sightline { Sightline }
 import ./sky_list
 import ./space
 
@@ -19,9 +20,8 @@ const header_rows = 1
 const footer_rows = 3
 const beat_time = 400ms
 
-// When the game has been held up, as by a slow disk, an overdue beat comes before the keys that are
-// waiting. So a demonstration steps this long after the beat, or Enter could take an unseen turn.
-const step_delay = 10ms
+// How long the game listens before it can tell that no key is waiting.
+const listen_time = 10ms
 
 // Keys that come in a burst share one write. This has to stay well under a second.
 const save_delay = 200ms
@@ -74,13 +74,21 @@ pub fn show(edit app: App) {
     if app.is_demonstrating() { app.is_step_due = true } else { app.tick() }
   }
 
-  if app.is_step_due and ui.after("step", step_delay) {
-    app.is_step_due = false
-    app.tick()
+  // Keys that are waiting were pressed on the old picture, so they come before any change to it.
+  is_listening = app.is_step_due or not Sightline.is_change_seen()
+  if is_listening and ui.every("listen", listen_time) and Sightline.is_quiet() {
+    if app.is_step_due { step(edit app) }
   }
 
   if app.has_changes and ui.every("save", save_delay) { app.save() }
   ui.canvas((edit frame) => draw(edit frame, app))
+}
+
+fn step(edit app: App) {
+  turn = app.turn()
+  app.is_step_due = false
+  app.tick()
+  if app.turn() != turn { Sightline.note_change() }
 }
 
 fn press(edit app: App, key: Key) {
@@ -95,6 +103,8 @@ fn press(edit app: App, key: Key) {
     app.is_saved()
   }
 
+  claim before App.take_over(_) { last Sightline.is_change_seen returned true }
+
   if app.is_reading_guide {
     app.is_reading_guide = false
     return
@@ -107,7 +117,7 @@ fn press(edit app: App, key: Key) {
   }
 
   if app.sky_list is not none { return press_in_list(edit app, key) }
-  if key is :enter and app.can_take_over() { return app.take_over() }
+  if key is :enter and app.can_take_over() and Sightline.is_change_seen() { return app.take_over() }
   if app.is_demonstrating() { return app.stop_demonstration() }
   match key {
     :escape => {

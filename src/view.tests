@@ -11,7 +11,18 @@ import ./levels
 
 const needs_a_bird = "No wingbeats, and no rest up here. You need a bird, or u to undo."
 
-// A Session runs the view with no terminal.
+// A Session runs the view with no terminal, so nothing ever stalls.
+type NoStalls {}
+
+NoStalls is Sightline {
+  fn is_quiet(self) -> Bool { true }
+
+  fn note_change(self) {}
+
+  fn is_change_seen(self) -> Bool { true }
+}
+
+with Sightline = NoStalls {}
 
 // Returns the text on the screen after the guide is closed and these keys are typed.
 fn screen_after(keys: Str, size: (Int, Int) = (80, 24)) -> Text {
