@@ -1,10 +1,11 @@
-// These tests run the real main on a simulated machine, and hold up the game or its terminal.
+// These tests run the real main on a simulated machine, and hold up the game or its terminal, or
+// shrink its window.
 import sim
 import system { Stdout }
 import tasks
 import server/scenarios { HostProcess, set_disk_fault, wait }
 import ./main
-import ./player { begin, press, shown }
+import ./player { barnyard_row, begin, escape, press, question, quit, shown }
 
 shared port Flow = Valve { set_stopped, is_stopped }
 
@@ -160,5 +161,42 @@ test "once a stall is over, Enter takes over again" with scenarios {
     on_show = turn_on(shown(game))
     game.type_text("\r")
     expect turn_in_hand(game) == on_show
+  })
+}
+
+// Resizes the window, and returns the screen once there's been time to draw it.
+fn resized(game: HostProcess, columns: Int, rows: Int) -> Text {
+  game.resize(columns, rows)
+  wait(50ms)
+  shown(game)
+}
+
+test "in a window that's too small a demonstration stands still, and then goes on" with scenarios {
+  with_flow_control(() => {
+    game = watching_turn_3()
+    expect resized(game, 60, 20).contains("Enlarge the window.")
+    wait(2s)
+    _ = press(game, "\rsss")
+    back = resized(game, 80, 24)
+    expect back.contains("one way to win") and turn_on(back) == 3
+    wait(300ms)
+    expect turn_on(shown(game)) == 3
+    wait(100ms)
+    expect turn_on(shown(game)) == 4
+  })
+}
+
+test "in a window that's too small, keys leave her flight alone and Esc quits" with scenarios {
+  with_flow_control(() => {
+    game = begin()
+    _ = press(game, "dsssss")
+    _ = resized(game, 60, 20)
+    _ = press(game, "wurnm")
+    back = resized(game, 80, 24)
+    expect ["The Barnyard", "Turn 6\n", "◆◆◆", "[space] pigeon"].all(text => back.contains(text))
+
+    _ = resized(game, 60, 20)
+    quit(game)
+    expect barnyard_row().ends_with("Turn 6")
   })
 }
