@@ -3,7 +3,7 @@
 import sim
 import system { Stdout }
 import tasks
-import server/scenarios { HostProcess, set_disk_fault, wait }
+import server/scenarios { HostProcess, set_disk_fault, start_command, wait }
 import ./main
 import ./player { barnyard_row, begin, escape, press, question, quit, shown }
 
@@ -198,5 +198,52 @@ test "in a window that's too small, keys leave her flight alone and Esc quits" w
     _ = resized(game, 60, 20)
     quit(game)
     expect barnyard_row().ends_with("Turn 6")
+  })
+}
+
+test "wherever she is, a key in a window that's too small changes nothing" with scenarios {
+  opening = each("dsssss", "dsssss?", "dsssssm", "dsssssv")
+  (columns, rows) = each((79, 24), (80, 23))
+  var keys = List<Text>()
+  for key in "qweadzxcst urnpvbmy?\t\r\x7f0123456789W".chars { keys.push("{key}") }
+  keys.append(["\x1b[A", "\x1b[B", "\x1b[H", "\x1b[6~"])
+
+  with_flow_control(() => {
+    // Both are treated alike, but only the first gets the keys.
+    games = List.filled_by(2, _ => start_command("--no-save", has_terminal: true))
+    for game in games { game.type_text("\r{opening}") }
+    wait(1s)
+    for key in keys {
+      for game in games { game.resize(columns, rows) }
+      wait(50ms)
+      _ = press(games[0], key)
+      for game in games { game.resize(80, 24) }
+      wait(50ms)
+      expect shown(games[0]) == shown(games[1]) and not shown(games[0]).contains("Enlarge")
+    }
+  })
+}
+
+test "no turn passes in a window that's too small, even if the game learns late" with scenarios {
+  stall = each(Stall.output, :pause)
+  start = 1ms * each(0, 385, 390, 395, 399, 401)
+
+  // The stall covers the window's shrinking, its growing again, or neither.
+  covered = each("shrinking", "growing", "neither")
+  with_flow_control(() => {
+    game = watching_turn_3()
+    wait(start)
+    before = turn_on(shown(game))
+    if covered == "shrinking" { set_stalled(game, stall, true) }
+    game.resize(60, 20)
+    _ = press(game, "\rs")
+    wait(1s)
+    if covered != "neither" { set_stalled(game, stall, covered == "growing") }
+    wait(1s)
+    expect press(game, "\rs").contains("Enlarge")
+    _ = resized(game, 80, 24)
+    if covered == "growing" { set_stalled(game, stall, false) }
+    wait(100ms)
+    expect shown(game).contains("one way to win") and turn_on(shown(game)) == before
   })
 }
