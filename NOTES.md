@@ -22,7 +22,7 @@
 15. A save that opens today still opens, with everything in it as it was. So the five skies' maps and the birds' habits stay as they are, and a changed map would be a new sky.
 16. However I quit, short of a kill, what I've played is saved or I'm told why not.
 17. The game never writes over a save that something else changed, unless that happens in the instant of its own write.
-18. Enter never hands me a turn that wasn't on the screen.
+18. Enter never hands me a turn that wasn't on the screen, and no turn passes while the window is too small.
 
 ## Other rules
 - The sky moves one turn for each move of the player's, and never by itself.
@@ -55,6 +55,7 @@
 - Esc's question is "Quit, and lose your flights and crowns? [y] quits". `y` quits, and any other key only dismisses it. Ctrl-C never asks. In the guide or a demonstration, Esc only closes that.
 - With a save, Esc asks just when its own write fails, even if only the choice of sky is unsaved. With `--no-save`, it asks once any turn has been played, in any sky. A turn that was undone or taken over counts, and a refused move or a demonstration that was only watched doesn't.
 - The question shows in a window of any size. In one that's too small for the sky it's wrapped, and it's cut short only if there are fewer cells than it has characters.
+- In a window that's too small, Esc still closes the guide, the list or a demonstration, unseen. Once the sky fits again, keys count from the moment that it's drawn, and a demonstration shows its turn for a whole beat.
 - Every sky is open from the start. Watching a demonstration doesn't count as a win.
 - A change is a turn, an undo, a retry, a takeover or a change of sky. There's no save until the first one, so until then each run opens on the guide.
 - Ctrl-Z saves before it suspends. However the game ends, short of a kill, it tries once more to write what's unsaved. If that fails it prints why, and its exit status is the same.

@@ -23,6 +23,8 @@ Whoever flies highest will rule the birds, and the wren has only a few wingbeats
 | `?` | Read the guide |
 | Esc | Quit. If anything is unsaved it asks first, and `y` quits. Ctrl-C never asks |
 
+While the window is too small, the game stands still and goes on saving. Keys do nothing, then or later, except for Esc, the answer to its question, Ctrl-C, Ctrl-Z and Ctrl-L. Once the sky fits, a demonstration carries on from where it stood. The game can't know of a window that shrinks and grows again while it's paused or waiting for the disk.
+
 Pigeons head for grain, crows chase hawks, hawks dive at you and flee high from crows, and eagles seek rising air. The numbers in the sky show where each bird will be in that many turns, if you keep still. Flap onto a bird, or be where it arrives, and you ride it until its suspicion count fills. Rest brings wingbeats back, but only below height 10.
 
 The game doesn't tell you when a flight can no longer be won. On a high ledge with no wingbeats, it says only that you need a bird, and one may or may not come.
@@ -77,6 +79,7 @@ These hold for every turn of any sky. They say what each action does, such as a 
 - Changing skies, using the list and watching a demonstration leave every flight and best as it was.
 - Taking over gives you the game on the turn that the demonstration has reached, and its moves so far become your flight. It keeps the flight that you give up, and changes no other sky. Enter takes over only when the game has judged that this turn was on the screen. That it judges rightly is only tested.
 - Outside a demonstration, the game is exactly the one that your flight's moves give from the start of the sky, however you came back to it. That it waits for you, and never moves by itself, is only tested.
+- A demonstration never steps while the window's size is too small. While the game has the window down as too small, no key changes a flight or a best, and only Esc and the answer to its question do anything. Keys with Ctrl, Alt or Shift are left out, and noticing the size in time is only tested.
 - While you have anything unsaved, the only key that quits is `y`, in answer to "Quit, and lose your flights and crowns?". The proof leaves out keys with Ctrl, Alt or Shift, and Ctrl-C always quits.
 
 **Your bests** (src/app.stet, src/logbook.stet)

@@ -18,7 +18,11 @@ pub data Demonstration { flight: List<Action>, is_best: Bool, turn: Size = 0 }
 // `endings` says how each sky's flight has ended, so that drawing the list needn't replay them.
 pub data SkyList { chosen: LevelIndex, endings: List<Ending?> }
 
+// A window that has grown is `returning` until the player can be taken to have seen the sky again.
+pub type Window = fits | too_small | returning
+
 pub type App {
+  pub window: Window = :fits,
   pub is_reading_guide: Bool = true,
   pub is_asking_to_quit: Bool = false,
   // Whether a beat has come that a demonstration has yet to follow.

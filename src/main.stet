@@ -32,7 +32,9 @@ fn run_view(edit app: App) -> ui.Ending {
     ui.run(
       edit app,
       ui.Options { uses_mouse: false },
-      (edit draft, edit provider) => with ui.View = edit provider { view.show(edit draft) },
+      (edit draft, edit provider) => with ui.View = edit provider {
+        view.show(edit draft, ScreenIo.size())
+      },
     )
   }
 }

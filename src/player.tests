@@ -8,7 +8,10 @@ pub const question = "Quit, and lose your flights and crowns? [y] quits"
 
 pub fn shown(game: HostProcess) -> Text {
   var pane = tui.Pane.new(80, 24, 0)
-  _ = pane.push(game.terminal_output().bytes)
+
+  // Nothing from before the screen was last cleared is on it, and playing all that would be slow.
+  output = game.terminal_output()
+  for part in output.split_text("\x1b[2J").list().last_items(1) { _ = pane.push(part.bytes) }
   pane.frame(0).text()
 }
 

@@ -201,6 +201,41 @@ test "in a window that's too small, keys leave her flight alone and Esc quits" w
   })
 }
 
+test "in a window that's too small, Esc, its answer and keys with Ctrl still work" with scenarios {
+  (last, exit_code) = each(("y", 0), ("\x03", 130))
+  with_flow_control(() => {
+    game = begin("--no-save")
+    _ = press(game, "dv")
+    _ = resized(game, 60, 20)
+
+    // The first Esc leaves the demonstration.
+    expect press(game, escape).contains("Enlarge") and press(game, escape).contains(question)
+    expect press(game, "s").contains("Enlarge")
+
+    drawn = game.terminal_output().count("Enlarge")
+    _ = press(game, "\x0c")
+    expect game.terminal_output().count("Enlarge") == drawn + 1
+    _ = press(game, "\x1a")
+    expect game.terminal_output().contains("\x1b[?1049l")
+    game.signal(:cont)
+
+    expect press(game, escape).contains(question)
+    game.type_text(last)
+    expect game.wait_for_exit(1s) == exit_code
+  })
+}
+
+test "saving goes on in a window that's too small" with scenarios {
+  with_flow_control(() => {
+    game = begin()
+    _ = press(game, "dsssss")
+    game.resize(60, 20)
+    wait(1s)
+    game.signal(:kill)
+    expect barnyard_row().ends_with("Turn 6")
+  })
+}
+
 test "wherever she is, a key in a window that's too small changes nothing" with scenarios {
   opening = each("dsssss", "dsssss?", "dsssssm", "dsssssv")
   (columns, rows) = each((79, 24), (80, 23))

@@ -53,8 +53,19 @@ table tone_color(tone: advice.Tone) -> Color {
   :danger => scenery.alarm
 }
 
-// This runs again after every key or timer, so change the state only inside a handler.
-pub fn show(edit app: App) {
+fn has_room(size: (Int, Int)) -> Bool { size.0 >= screen_width and size.1 >= min_rows }
+
+// This runs again after every key or timer, so outside a handler, make only changes that can be
+// repeated. `size` is the window's at this moment, since a timer can come before the next layout.
+pub fn show(edit app: App, size: (Int, Int)) {
+  claim before App.tick(ticked) { has_room(size) and ticked.window is :fits }
+
+  if not has_room(size) {
+    (app.window, app.is_step_due) = (:too_small, false)
+  } else if app.window is :returning and Sightline.is_change_seen() {
+    app.window = :fits
+  }
+
   ui.intercept_keys(event => {
     :key(key, mods) = event else return false
     if mods is not :plain {
@@ -70,14 +81,20 @@ pub fn show(edit app: App) {
     true
   })
 
-  if ui.every("beat", beat_time) {
+  if app.window is :fits and ui.every("beat", beat_time) {
     if app.is_demonstrating() { app.is_step_due = true } else { app.tick() }
   }
 
   // Keys that are waiting were pressed on the old picture, so they come before any change to it.
-  is_listening = app.is_step_due or not Sightline.is_change_seen()
+  is_listening = has_room(size)
+    and (app.window is :too_small or app.is_step_due or not Sightline.is_change_seen())
   if is_listening and ui.every("listen", listen_time) and Sightline.is_quiet() {
-    if app.is_step_due { step(edit app) }
+    if app.window is :too_small {
+      app.window = :returning
+      Sightline.note_change()
+    } else if app.window is :fits and app.is_step_due {
+      step(edit app)
+    }
   }
 
   if app.has_changes and ui.every("save", save_delay) { app.save() }
@@ -105,6 +122,13 @@ fn press(edit app: App, key: Key) {
 
   claim before App.take_over(_) { last Sightline.is_change_seen returned true }
 
+  // While the sky can't be seen, no key changes a flight, and only Esc and its answer do anything.
+  claim if (old app).window is not :fits {
+    app.progress() == (old app).progress()
+      and if key != :escape and not (old app).is_asking_to_quit { identical(app, old app) }
+  }
+
+  if app.window is not :fits and key is not :escape and not app.is_asking_to_quit { return }
   if app.is_reading_guide {
     app.is_reading_guide = false
     return
@@ -149,7 +173,7 @@ fn press_in_list(edit app: App, key: Key) {
 
 // Centers the game on the terminal.
 fn draw(edit frame: Frame, app: App) {
-  if frame.columns < screen_width or frame.rows < min_rows {
+  if app.window is :too_small or not has_room((frame.columns, frame.rows)) {
     if app.is_asking_to_quit { return draw_cramped_question(edit frame) }
     warning: Text = if app.save_failure is none { "" } else { "{not_saved}. " }
     frame.put(0, 0, "{warning}The sky needs {screen_width} by {min_rows}.", Style {})

@@ -28,7 +28,7 @@ with Sightline = NoStalls {}
 fn screen_after(keys: Str, size: (Int, Int) = (80, 24)) -> Text {
   var app = App.new(), session = ui.Session.new(size)
   session.send_keys("\r" + keys)
-  frame = session.render((edit provider) => with ui.View = edit provider { show(edit app) })
+  frame = session.render((edit provider) => with ui.View = edit provider { show(edit app, size) })
   frame.text()
 }
 
@@ -354,7 +354,7 @@ test "each key flaps in its direction from the middle of its block" {
     // One flap up leaves her in the open at (3, 1), with room on every side.
     var app = App.new(), session = ui.Session.new((80, 24))
     session.send_keys("\rw" + key)
-    _ = session.render((edit provider) => with ui.View = edit provider { show(edit app) })
+    _ = session.render((edit provider) => with ui.View = edit provider { show(edit app, (80, 24)) })
     wren = app.game.wren
     expect (wren.at.x, wren.at.y, wren.wingbeats)
       == if index == 4 { (3, 0, 2) } else { (2 + index % 3, 2 - index / 3, 1) }
@@ -783,7 +783,8 @@ fn outcome_of(groups: [Str]) -> Outcome {
   for keys in groups {
     session.send_keys(keys)
     session.advance(1s)
-    frame = session.render((edit provider) => with ui.View = edit provider { show(edit app) })
+    frame =
+      session.render((edit provider) => with ui.View = edit provider { show(edit app, (80, 24)) })
     shown = frame.text()
   }
 
@@ -826,7 +827,8 @@ test "any other key only dismisses the question" {
   var app = app_after("d"), session = ui.Session.new((80, 24))
   session.send_keys("\x1b")
   session.send_keys(key)
-  frame = session.render((edit provider) => with ui.View = edit provider { show(edit app) })
+  frame =
+    session.render((edit provider) => with ui.View = edit provider { show(edit app, (80, 24)) })
   expect frame.text() == screen_after("d")
 }
 
@@ -849,8 +851,11 @@ test "the question shows in a window of any size, as far as it has cells" {
 }
 
 test "in a narrow window the question is broken between words" {
-  expect screen_after("d\x1b", (30, 10)).trim().lines()
-    == ["Quit, and lose your flights", "and crowns? [y] quits"]
+  var app = app_after("d"), session = ui.Session.new((30, 10))
+  session.send_keys("\x1b")
+  frame =
+    session.render((edit provider) => with ui.View = edit provider { show(edit app, (30, 10)) })
+  expect frame.text().trim().lines() == ["Quit, and lose your flights", "and crowns? [y] quits"]
 }
 
 test "a best gives way to fewer turns or fewer flaps, and to nothing else" {
