@@ -88,3 +88,20 @@ test "she's told to retry only once she's caught, and that she needs a bird just
 
   expect turns_stuck > 100
 }
+
+fn flown_in(level: Size, letters: Str) -> Game {
+  var game = levels.all[level].start()
+  for action in route.actions(letters) { game.play(action) }
+  game
+}
+
+test "in the gorge, a taunt that would drop her into the open air isn't offered" {
+  game = flown_in(3, "wasssqqqssttteztsttscq")
+  expect advise(game).line() == "The hawk will notice you in 2 turns."
+  expect advise(forecast.after(game, :taunt)).line() == "A hawk is about to strike!"
+}
+
+test "in the rookery, a taunt that would drop her on a perch is offered" {
+  expect advise(flown_in(1, "sssssssswesttteddsssss")).line()
+    == "The crow will notice you in 3 turns.  [t] lures a hawk"
+}
