@@ -105,3 +105,46 @@ test "in the rookery, a taunt that would drop her on a perch is offered" {
   expect advise(flown_in(1, "sssssssswesttteddsssss")).line()
     == "The crow will notice you in 3 turns.  [t] lures a hawk"
 }
+
+// Goes by what's on show before the taunt: her carrier's count, and where it's about to fly.
+fn would_drop_in_open(game: Game) -> Bool {
+  index = game.wren.carrier() else return false
+  suspicion = game.suspicions[index]
+  suspicion.count + 3 >= suspicion.limit
+    and not game.sky.is_perch(forecast.after(game, :taunt).birds[index].at)
+}
+
+test "a taunt that lures a hawk is offered unless it gets her caught or dropped in the open" {
+  var rng = random.new(2), offered = 0, dropped_on_perch = 0, dropped_in_open = 0
+  moves = route.actions("qweadzxc ssssss tt")
+  for level in levels.all {
+    var on_route = level.start()
+    for step in route.actions(level.route) {
+      on_route.play(step)
+      for _ in 0..12 {
+        var game = copy on_route
+        for _ in 0..12 {
+          taunted = forecast.after(game, :taunt)
+          is_lure = game.refusal(:taunt) is none
+            and taunted.ending is none
+            and divers(taunted) > divers(forecast.after(game, :rest))
+
+          // On the turn that she can win, that's all that she's told.
+          advice = advise(game)
+          if advice.text.contains("Flutter now!") { break }
+
+          is_offered = advice.offers.has("[t] lures a hawk")
+          expect is_offered == (is_lure and not would_drop_in_open(game))
+          if is_offered { offered += 1 } else if is_lure { dropped_in_open += 1 }
+          if is_offered and game.wren.place is :aboard(_) and taunted.wren.place is :perched {
+            dropped_on_perch += 1
+          }
+
+          game.play(moves[rng.below(moves.size)])
+        }
+      }
+    }
+  }
+
+  expect offered > 100 and dropped_in_open > 10 and dropped_on_perch > 0
+}
