@@ -97,6 +97,9 @@ fn chances(game: Game) -> List<Text> {
 fn is_taunt_useful(game: Game) -> Bool {
   if game.refusal(:taunt) is not none { return false }
   taunted = forecast.after(game, :taunt)
+
+  // She can only be in the open air after a taunt if her carrier has shaken her off.
+  if taunted.wren.place is :airborne { return false }
   taunted.ending is none and divers(taunted) > divers(forecast.after(game, :rest))
 }
 
