@@ -2,7 +2,6 @@
 
 ## Open questions
 - Should quitting say so if the save was replaced or removed after the last write, with no change since? The ticket makes a changed save a failed write, and here there's nothing to write. So for now the game quits unasked and leaves the file as it finds it, though it no longer has what was played (rule 16).
-- Should a win count after taking over from `v`? The ticket doesn't say, and rule 12 says that a best is a flight that I flew myself. So for now it sets no best, and earns no crown or star. A win after taking over from `b` does count, since every move in it is the player's.
 
 ## Rules that must always hold
 1. Every flap costs me one whole wingbeat, and with none left I can't fly.
@@ -44,6 +43,7 @@
 - A hawk "dives at you" while it's making for the cell that she'll be in, unless she's on it. Otherwise it "looks for you".
 - Offers that don't fit beside the advice are shown in place of the sky's tip.
 - A key that's pressed with Alt does nothing, except to dismiss the question about quitting.
+- Some keys don't leave a demonstration: any with Ctrl or Alt, any with Shift that types no character, such as Shift-Tab or Shift-Up, and any that the game can't make out, such as the number pad's 5 with Num Lock off. Nor does a paste. Ctrl-C still quits, and Ctrl-Z suspends.
 - Undo takes back the whole turn, birds and wingbeats alike, as often as the player likes. It never changes the sky that she's in, and never takes back a best.
 - A retry is one step of undo. Once every turn since `r` is undone, one more `u` brings back the flight that was given up, even if it had ended, and undo goes on through that flight and earlier retries. `r` on turn 0 does nothing.
 - Taking over gives up the flight that was under way, as a retry does. Once the turns that were shown are undone, one more `u` brings it back. A flight on turn 0 leaves nothing to bring back.
@@ -59,7 +59,7 @@
 - Every sky is open from the start. Watching a demonstration doesn't count as a win.
 - A change is a turn, an undo, a retry, a takeover or a change of sky. There's no save until the first one, so until then each run opens on the guide.
 - Ctrl-Z saves before it suspends. However the game ends, short of a kill, it tries once more to write what's unsaved. If that fails it prints why, and its exit status is the same.
-- Ctrl-C, Ctrl-\\, SIGTERM and SIGHUP do nothing during that last write, however long it takes. But a signal that comes before it turns into a kill if the game can't leave the screen within 5 seconds.
+- Ctrl-C, `Ctrl-\`, SIGTERM and SIGHUP do nothing during that last write, however long it takes. But a signal that comes before it turns into a kill if the game can't leave the screen within 5 seconds.
 - A save has changed if its bytes aren't those that this run last read or wrote, whatever its dates are. So an earlier save of this very run counts as changed, as does a folder or a pipe in its place. What a failed write of the game's left there doesn't.
 - The game makes no folders. It also won't start if it can't lock the save, as when the lock's file can't be made in a read-only folder.
 - A save is damaged if it has a move that the rules refuse, or a best that doesn't win.

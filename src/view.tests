@@ -1089,6 +1089,12 @@ test "any other key goes back, and outside a demonstration Enter does nothing" {
   expect text_of(app) == back and app.progress() == app_after("dsssss").progress()
 }
 
+test "keys with Ctrl, Alt or Shift, unknown keys and pastes don't leave a demonstration" {
+  // Ctrl-A, Alt-X, Shift-Tab, Shift-Up, the number pad's 5 with Num Lock off, and a pasted s.
+  key = each("\x01", "\x1bx", "\x1b[Z", "\x1b[1;2A", "\x1b[E", "\x1b[200~s\x1b[201~")
+  expect screen_after("dv{key}") == screen_after("dv") and screen_after("dvS") == screen_after("d")
+}
+
 test "with no save, Esc asks after a takeover" {
   expect outcome_of(["v", "", "", "\r", "\x1b"]) == :asks
 }
