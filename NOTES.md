@@ -59,7 +59,7 @@
 - Every sky is open from the start. Watching a demonstration doesn't count as a win.
 - A change is a turn, an undo, a retry, a takeover or a change of sky. There's no save until the first one, so until then each run opens on the guide.
 - Ctrl-Z saves before it suspends. However the game ends, short of a kill, it tries once more to write what's unsaved. If that fails it prints why, and its exit status is the same.
-- Ctrl-C, `Ctrl-\`, SIGTERM and SIGHUP do nothing during that last write, however long it takes. But a signal that comes before it turns into a kill if the game can't leave the screen within 5 seconds.
+- Ctrl-C, `Ctrl-\`, SIGTERM and SIGHUP do nothing during that last write, however long it takes. But a signal that comes before it turns into a kill if the game can't leave the screen within 5 seconds, or if `kill -INT` follows before it has.
 - A save has changed if its bytes aren't those that this run last read or wrote, whatever its dates are. So an earlier save of this very run counts as changed, as does a folder or a pipe in its place. What a failed write of the game's left there doesn't.
 - The game makes no folders. It also won't start if it can't lock the save, as when the lock's file can't be made in a read-only folder.
 - A save is damaged if it has a move that the rules refuse, or a best that doesn't win.

@@ -32,7 +32,7 @@ The game doesn't tell you when a flight can no longer be won. On a high ledge wi
 The line under the sky offers keys that reach a bird or lure a hawk. "[t] lures a hawk" is left out if the taunt would get you caught on that turn, or shake you off into the open air, though `t` still works. An offer looks only one turn ahead, and doesn't promise safety.
 
 ## Taking over
-While `v` or `b` plays, Enter hands you the wren on the turn that's on the screen, and the sky waits for you. On turn 0 and at the crown it only goes back, as any other key does. `u` goes back through the turns that were shown, and one more `u` brings back the flight that you had under way. The new flight is kept and saved like any other.
+While `v` or `b` plays, Enter hands you the wren on the turn that's on the screen, and the sky waits for you. On turn 0 and at the crown it only goes back, as other keys do. `u` goes back through the turns that were shown, and one more `u` brings back the flight that you had under way. The new flight is kept and saved like any other.
 
 If the terminal, the disk or the game stalls, and leaves the game unsure which turn you were looking at, Enter only goes back too. A turn counts as on the screen once the terminal has taken it, give or take 40 ms. The game can't know of any delay beyond the terminal, so on a slow network Enter can still give you a later turn than you saw.
 

@@ -24,7 +24,8 @@ pub port Sightline {
 
 // What passes between the game and the terminal.
 pub port Traffic {
-  note_keys()
+  // A read found keys, or ended before it could rule them out.
+  note_possible_keys()
   note_no_keys(since: MonotonicTime)
   begin_draw()
   end_draw(now: MonotonicTime)
@@ -52,7 +53,7 @@ pub Tracker is Sightline {
 }
 
 pub Tracker is Traffic {
-  fn note_keys(edit self) { @has_found_no_keys = false }
+  fn note_possible_keys(edit self) { @has_found_no_keys = false }
 
   fn note_no_keys(edit self, since: MonotonicTime) {
     @has_found_no_keys = true
@@ -92,7 +93,7 @@ pub Relay is ScreenIo {
     if outcome is :timed_out and has_time {
       Traffic.note_no_keys(began)
     } else {
-      Traffic.note_keys()
+      Traffic.note_possible_keys()
     }
 
     outcome
