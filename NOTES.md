@@ -1,8 +1,5 @@
 # Notes
 
-## Open questions
-- Should quitting say so if the save was replaced or removed after the last write, with no change since? The ticket makes a changed save a failed write, and here there's nothing to write. So for now the game quits unasked and leaves the file as it finds it, though it no longer has what was played (rule 16).
-
 ## Rules that must always hold
 1. Every flap costs me one whole wingbeat, and with none left I can't fly.
 2. My wingbeats come back only when I rest.
@@ -19,7 +16,7 @@
 13. Every par can be reached.
 14. What I take over is exactly what was on the screen: the turn, my wingbeats, every bird and every count.
 15. A save that opens today still opens, with everything in it as it was. So the five skies' maps and the birds' habits stay as they are, and a changed map would be a new sky.
-16. However I quit, short of a kill, what I've played is saved or I'm told why not.
+16. However I quit, short of a kill, what I've played has been written to the save, or I'm told why not.
 17. The game never writes over a save that something else changed, unless that happens in the instant of its own write.
 18. Enter never hands me a turn that wasn't on the screen, and no turn passes while the window is too small.
 

@@ -46,7 +46,7 @@ The save is `.wren-save` in your home folder. It has each sky's flight with its 
 
 A change is written a fifth of a second after you make it, and at once if you quit or suspend the game. However often you press Ctrl-C, the game finishes that last write, or prints why it couldn't. If a write fails you play on, and the top line says "Not saved" until one succeeds. Each change tries again, and so does Esc.
 
-If something else changes the save while the game runs, as when you copy in a backup, the game leaves it alone, and neither loads nor merges it. That counts as a failed write, and on quitting the game prints that the save changed. Move the file away, or put it back as it was, and the next try succeeds. The game looks just before it replaces the file, so it can't see a replacement that's made in that instant, and writes over it.
+If something else changes the save while the game runs, as when you copy in a backup, the game leaves it alone, and neither loads nor merges it. That counts as a failed write, and on quitting the game prints that the save changed. Move the file away, or put it back as it was, and the next try succeeds. The game looks just before it replaces the file, so it can't see a replacement that's made in that instant, and writes over it. If the save is replaced or removed after the last write, and you play nothing more, quitting says nothing and writes nothing.
 
 The game won't start if the save is unreadable, damaged or not a save, if another copy is using it, if it can't be locked, or if there's no folder for it. It says why, exits with status 1 and leaves the file alone. To start afresh, move the save away.
 
