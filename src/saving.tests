@@ -1,6 +1,8 @@
 // These tests run the real main on a simulated machine, with a disk and a terminal for each copy.
 import file_details
+import io
 import random
+import unix
 import extra/tui
 import server/scenarios {
   DiskFault, HostProcess, main_host, read_file_bytes, remove_file, run_command, set_disk_fault,
@@ -31,6 +33,18 @@ fn restart_after(game: HostProcess, keys: Str) -> HostProcess {
 }
 
 fn files() -> Map<Text, List<u8>> { main_host().edit_disk(disk => copy disk.files) }
+
+// Does what another program on the machine might.
+fn on_disk(work: fn() fails io.Error) {
+  main_host().run_function(() => work() catch e { panic("the disk refused: {e}") })
+}
+
+// Describes what has that name, and doesn't follow a link.
+fn metadata(path: Path) -> unix.Metadata {
+  var found: unix.Metadata? = none
+  on_disk(() => found = file_details.metadata(path, follow: false))
+  found else panic("nothing has that name")
+}
 
 test "a restart opens on the list, and brings back each flight with its undo" with scenarios {
   at_home(() => {
@@ -240,6 +254,24 @@ test "--save uses its own file, and --no-save uses none" with scenarios {
   })
 }
 
+test "a save that's named by a link is written through it, and keeps its mode" with scenarios {
+  at_home(() => {
+    first = begin("--save real")
+    _ = press(first, "d")
+    quit(first)
+    on_disk(() => {
+      file_details.chmod("real", 0o600)
+      file_details.make_symlink("real", "link")
+    })
+
+    second = launch("--save link")
+    _ = press(second, "\rss")
+    quit(second)
+    expect metadata("link").kind == :link and (metadata("real").mode & 0o777) == 0o600
+    expect barnyard_row("--save real").ends_with("Turn 3")
+  })
+}
+
 test "giving both --save and --no-save is an error" with scenarios {
   at_home(() => {
     both = run_command("--save mine --no-save")
@@ -306,10 +338,7 @@ test "a second copy is kept out until the first has been killed" with scenarios 
     check_refused("", "another running copy")
     _ = press(first, "dsssss")
     wait(2s)
-    main_host().run_function(() => file_details.make_symlink("home/.wren-save", "link") catch _ {
-      panic("the link wasn't made")
-    })
-
+    on_disk(() => file_details.make_symlink(home_save, "link"))
     for arguments in ["", "--save ./home/../{home_save}", "--save link"] {
       check_refused(arguments, "another running copy")
     }
@@ -520,6 +549,36 @@ test "a save that's replaced while the game runs is left alone, and she's told" 
     game.type_text("y")
     expect game.wait_for_exit(1s) == 0 and game.stderr().contains(changed_message)
     expect read_file_bytes(home_save) == other
+  })
+}
+
+test "a folder or a named pipe in the save's place is left there, and she's told" with scenarios {
+  is_pipe = each(false, true)
+  at_home(() => {
+    game = begin()
+    _ = top_line_after(game, "d")
+    remove_file(home_save)
+    on_disk(() => {
+      if is_pipe { file_details.make_pipe(home_save, 0o666) } else { io.make_folders(home_save) }
+    })
+
+    before = metadata(home_save)
+    expect top_line_after(game, "s").ends_with("Turn 2 Not saved")
+    expect press(game, escape).contains(question)
+    game.type_text("y")
+    expect game.wait_for_exit(1s) == 0 and game.stderr().contains(changed_message)
+    expect metadata(home_save) == before
+  })
+}
+
+test "if the save changes after the last write, quitting says and writes nothing" with scenarios {
+  other: List<u8>? = if each(true, false) { copy "hello".bytes } else { none }
+  at_home(() => {
+    game = begin()
+    _ = top_line_after(game, "d")
+    put_in_place(other)
+    quit(game)
+    expect game.stderr() == "" and read_file_bytes(home_save) == other
   })
 }
 

@@ -225,6 +225,32 @@ test "in a window that's too small, Esc, its answer and keys with Ctrl still wor
   })
 }
 
+test "in a window that's too small, Esc closes the guide or the list unseen" with scenarios {
+  opening = each("?", "mx")
+  with_flow_control(() => {
+    game = begin()
+    _ = press(game, "dsssss{opening}")
+    _ = resized(game, 60, 20)
+    expect press(game, escape).contains("Enlarge the window.") and game.exit_code() is none
+    back = resized(game, 80, 24)
+    expect ["Wingbeats", "The Barnyard", "Turn 6\n"].all(text => back.contains(text))
+    next = press(game, "s")
+    expect turn_on(next) == 7 and next.contains("Hidden on the pigeon.")
+  })
+}
+
+test "the question about quitting outlasts a window that's too small" with scenarios {
+  with_flow_control(() => {
+    game = begin("--no-save")
+    _ = press(game, "d")
+    expect press(game, escape).contains(question)
+    expect resized(game, 60, 20).trim() == question
+    expect resized(game, 80, 24).contains(question)
+    game.type_text("y")
+    expect game.wait_for_exit(1s) == 0
+  })
+}
+
 test "saving goes on in a window that's too small" with scenarios {
   with_flow_control(() => {
     game = begin()

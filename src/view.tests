@@ -1124,3 +1124,21 @@ test "a better ending to the player's own best is a new best" {
   type_keys(edit app, thrifty_barnyard[2..])
   expect text_of(app).contains("New best") and app.best_score(0) == Score { turns: 34, flaps: 5 }
 }
+
+test "the line says why the last key did nothing, until a move or an undo" {
+  var app = app_after("")
+  for (keys, line, turn) in [
+    ("x", "You can't fly that way.", 0),
+    ("b", "No win here yet.", 0),
+    ("\t", "No win here yet.", 0),
+    ("mm", "No win here yet.", 0),
+    ("?s", "No win here yet.", 0),
+    ("x", "You can't fly that way.", 0),
+    ("wt", "You're in plain view already.", 1),
+    ("b", "No win here yet.", 1),
+    ("u", "Hidden on a perch.", 0),
+  ] {
+    type_keys(edit app, keys)
+    expect status_line(app) == line and screen_of(app).header.ends_with("Turn {turn}")
+  }
+}
