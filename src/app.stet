@@ -147,7 +147,7 @@ pub fn App.restore(
     if not logbook.is_possible(levels.all[index].start()) { return none }
   }
 
-  game = replay(levels.all[level_index].start(), saved.logbooks[level_index].flight.moves)
+  game = saved.logbooks[level_index].game(levels.all[level_index].start())
   var app = App {
     is_reading_guide: false,
     has_played: true,
@@ -239,26 +239,13 @@ pub fn App.stars(self) -> Size {
   List.filled_by(levels.all.size, index => @has_star(index)).count(has_star => has_star)
 }
 
-fn replay(start: Game, actions: [Action]) -> Game {
-  claim identical(result, flown(start, actions))
-
-  var now = copy start
-  for done, action in actions {
-    invariant identical(now, flown(start, actions[..done]))
-
-    now.play(action)
-  }
-
-  now
-}
-
 // Goes to a sky, and to the flight that `logbook` has under way there.
 fn App.resume(edit self, index: LevelIndex, take logbook: Logbook) {
   proved require @has_played or is_blank(logbook)
   proved require if levels.all[index].start() returns start { is_sound(start, logbook) }
 
   if index != @level_index or logbook != @logbooks[index] { @has_changes = true }
-  @game = replay(levels.all[index].start(), logbook.flight.moves)
+  @game = logbook.game(levels.all[index].start())
   @level_index = index
   @logbooks[index] = logbook
   @demonstration = none
@@ -289,7 +276,7 @@ pub fn App.retry(edit self) {
   }
 
   var logbook = copy @logbook()
-  if logbook.retry() { @resume(@level_index, logbook) }
+  if logbook.give_up() { @resume(@level_index, logbook) }
 }
 
 pub fn App.undo(edit self) {
@@ -322,7 +309,7 @@ pub fn App.open_list(edit self) {
   claim keeps_everything(old self, self) and @level_index == old @level_index
 
   endings = List.filled_by(levels.all.size, index => {
-    replay(levels.all[index].start(), @logbooks[index].flight.moves).ending
+    @logbooks[index].game(levels.all[index].start()).ending
   })
 
   @sky_list = SkyList { chosen: @level_index, endings }

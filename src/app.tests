@@ -83,7 +83,7 @@ test "a save is refused if its best doesn't win, or if any flight has a move tha
   var forged = App.new().progress()
   edit logbook = forged.logbooks[0]
   for action in route.actions(keys) { logbook.record(action) }
-  if kind == "given up" { _ = logbook.retry() }
+  if kind == "given up" { _ = logbook.give_up() }
   if kind == "best" {
     _ = logbook.record_win()
     while logbook.undo() {}

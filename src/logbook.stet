@@ -13,7 +13,7 @@ pub Flight is Bytes
 pub type Logbook {
   // The flight that's under way.
   pub readonly flight: Flight = Flight {},
-  // The flights that were given up for a retry, oldest first.
+  // The flights that were given up for a retry or a takeover, oldest first.
   pub readonly given_up: List<Flight> = [],
   // The best of the unassisted wins, even if it has since been undone.
   pub readonly best: List<Action>? = none,
@@ -48,20 +48,21 @@ pub fn Logbook.new() -> Logbook { Logbook {} }
 
 pub fn Logbook.record(edit self, action: Action) { @flight.moves.push(action) }
 
-// Returns false on turn 0, where there's nothing to give up.
-pub fn Logbook.retry(edit self) -> Bool {
+// Sets the flight aside, where undo can bring it back, and leaves a new one on turn 0. Returns
+// false if it's on turn 0 already, where there's nothing to give up.
+pub fn Logbook.give_up(edit self) -> Bool {
   if @flight.moves.is_empty() { return false }
   @given_up.push(replace(edit @flight, Flight {}))
   true
 }
 
-// The flight that was under way is given up, so undo can bring it back.
 pub fn Logbook.take_over(edit self, take flight: Flight) {
-  _ = @retry()
+  _ = @give_up()
   @flight = flight
 }
 
-// Takes back the last turn, or on turn 0 the last retry. Returns false if there's neither.
+// Takes back the last turn, or on turn 0 brings back the last flight that was given up. Returns
+// false if there's neither.
 pub fn Logbook.undo(edit self) -> Bool {
   if @flight.moves.pop() is not none {
     if @flight.moves.is_empty() { @flight.is_assisted = false }
@@ -113,6 +114,15 @@ pub fn Logbook.is_possible(self, start: Game) -> Bool {
     } else {
       true
     }
+}
+
+// Returns the game that the flight under way has reached.
+pub fn Logbook.game(self, start: Game) -> Game {
+  proved require is_legal(start, @flight.moves)
+  claim never panics
+  claim identical(result, flown(start, @flight.moves))
+
+  outcome(start, @flight.moves) else panic("a flight has a move that's refused")
 }
 
 // Returns the game after these actions, or none if one of them is refused.

@@ -1,7 +1,7 @@
 test "an assisted flight sets no best until it's undone to turn 0" {
   var logbook = Logbook()
   logbook.take_over(Flight { moves: [:rest, :taunt], is_assisted: true })
-  _ = logbook.retry()
+  _ = logbook.give_up()
   for is_best in [false, false, true] {
     _ = logbook.undo()
     var flown_on = copy logbook
