@@ -18,6 +18,9 @@ pub data Demonstration { flight: List<Action>, is_best: Bool, turn: Size = 0 }
 // `endings` says how each sky's flight has ended, so that drawing the list needn't replay them.
 pub data SkyList { chosen: LevelIndex, endings: List<Ending?> }
 
+// Why a key did nothing: the rules refused its move, or it asked for a best where there's none.
+pub type Rebuff = refused(Refusal) | no_best
+
 // A window that has grown is `returning` until the player can be taken to have seen the sky again.
 pub type Window = fits | too_small | returning
 
@@ -38,10 +41,8 @@ pub type App {
   pub readonly demonstration: Demonstration? = none,
   // The bird whose sight and whole forecast are shown.
   pub readonly watched: Size? = none,
-  // Why the last key did nothing.
-  pub readonly refusal: Refusal? = none,
-  // Whether the player has just asked to see a best where there's none.
-  pub readonly is_best_missing: Bool = false,
+  // This stays until there's another, or the player leaves that turn.
+  pub readonly rebuff: Rebuff? = none,
   // Whether the move that was just played set a best.
   pub readonly is_new_best: Bool = false,
   // Counts the frames of the animation, which doesn't affect the game.
@@ -249,8 +250,7 @@ fn App.resume(edit self, index: LevelIndex, take logbook: Logbook) {
   @level_index = index
   @logbooks[index] = logbook
   @demonstration = none
-  @refusal = none
-  @is_best_missing = false
+  @rebuff = none
   @is_new_best = false
 }
 
@@ -370,10 +370,12 @@ pub fn App.play(edit self, action: Action) {
 
   claim if wins { @is_new_best == sets_best }
 
-  @is_best_missing = false
-  @refusal = @game.refusal(action)
-  if @refusal is not none { return }
+  if @game.refusal(action) is some(refusal) {
+    @rebuff = :refused(refusal)
+    return
+  }
 
+  @rebuff = none
   @logbooks[@level_index].record(action)
   @has_played = true
   @has_changes = true
@@ -394,7 +396,7 @@ fn App.demonstrate(edit self, take flight: List<Action>, is_best: Bool) {
 
   @game = @level().start()
   @demonstration = Demonstration { flight, is_best }
-  @refusal = none
+  @rebuff = none
 }
 
 pub fn App.show_route(edit self) {
@@ -409,7 +411,7 @@ pub fn App.show_best(edit self) {
 
   match @logbook().best {
     some(best) => @demonstrate(best, is_best: true)
-    none => @is_best_missing = true
+    none => @rebuff = :no_best
   }
 }
 

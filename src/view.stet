@@ -265,10 +265,13 @@ fn status_of(app: App) -> Advice {
     return Advice { tone: :chance, text: "Here's {flight}. {keys}" }
   }
 
-  if app.is_best_missing { return Advice { tone: :danger, text: "No win here yet." } }
-  if app.refusal is some(refusal) and app.game.ending is none {
-    return Advice { tone: :danger, text: advice.explain(refusal) }
+  match app.rebuff {
+    some(:no_best) => Advice { tone: :danger, text: "No win here yet." }
+    // Once the flight has ended, the advice says more than the refusal would.
+    some(:refused(refusal)) if app.game.ending is none => Advice {
+      tone: :danger,
+      text: advice.explain(refusal),
+    }
+    else => advice.advise(app.game)
   }
-
-  advice.advise(app.game)
 }

@@ -394,7 +394,7 @@ test "undo goes back through the very games that were played" (
     press(edit app, :char(key))
     if key == 'u' {
       if games.size > 1 { _ = games.pop() }
-    } else if app.refusal is none {
+    } else if app.rebuff is none {
       games.push(app.game)
     }
 
