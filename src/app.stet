@@ -18,6 +18,14 @@ pub data Demonstration { flight: List<Action>, is_best: Bool, turn: Size = 0 }
 // `endings` says how each sky's flight has ended, so that drawing the list needn't replay them.
 pub data SkyList { chosen: LevelIndex, endings: List<Ending?> }
 
+// The player is doing just one of these, and each of the others leads back to `flying`.
+pub type Mode =
+  | flying
+  | reading_guide
+  | asking_to_quit
+  | choosing_sky(SkyList)
+  | demonstrating(Demonstration)
+
 // Why a key did nothing: the rules refused its move, or it asked for a best where there's none.
 pub type Rebuff = refused(Refusal) | no_best
 
@@ -26,19 +34,15 @@ pub type Window = fits | too_small | returning
 
 pub type App {
   pub window: Window = :fits,
-  pub is_reading_guide: Bool = true,
-  pub is_asking_to_quit: Bool = false,
   // Whether a beat has come that a demonstration has yet to follow.
   pub is_step_due: Bool = false,
-  // The list of skies, while it's open.
-  pub readonly sky_list: SkyList? = none,
+  pub readonly mode: Mode = :reading_guide,
   // Whether the player has played or taken over any turn, even if it was undone, or has a save.
   pub readonly has_played: Bool = false,
   pub readonly level_index: LevelIndex = 0,
   pub readonly game: Game,
   // The player's flights in each sky, which a demonstration leaves alone unless it's taken over.
   logbooks: List<Logbook> = List.filled(levels.all.size, Logbook()),
-  pub readonly demonstration: Demonstration? = none,
   // The bird whose sight and whole forecast are shown.
   pub readonly watched: Size? = none,
   // This stays until there's another, or the player leaves that turn.
@@ -61,12 +65,12 @@ pub type App {
   claim @has_played or every logbook in @logbooks { is_blank(logbook) }
 
   // However the player came to it, the game is the one that the flight's moves give.
-  claim if @demonstration is none and levels.all[@level_index].start() returns start {
+  claim if @mode is not :demonstrating(_) and levels.all[@level_index].start() returns start {
     identical(@game, flown(start, @logbooks[@level_index].flight.moves))
   }
 
   // A demonstration's game is the one that its turns so far give, and none of them was refused.
-  claim if @demonstration is some(shown) {
+  claim if @mode is :demonstrating(shown) {
     shown.turn <= shown.flight.size
       and if levels.all[@level_index].start() returns start {
         identical(@game, flown(start, shown.flight[..shown.turn]))
@@ -75,7 +79,7 @@ pub type App {
   }
 
   // What's shown as the player's best, and so is taken over unassisted, really is.
-  claim if @demonstration is some(shown) and shown.is_best {
+  claim if @mode is :demonstrating(shown) and shown.is_best {
     @logbooks[@level_index].best == shown.flight
   }
 
@@ -150,7 +154,6 @@ pub fn App.restore(
 
   game = saved.logbooks[level_index].game(levels.all[level_index].start())
   var app = App {
-    is_reading_guide: false,
     has_played: true,
     level_index,
     game,
@@ -213,7 +216,9 @@ pub fn App.level(self) -> Level { levels.all[@level_index] }
 
 pub fn App.logbook(self) -> read Logbook { @logbooks[@level_index] }
 
-pub fn App.turn(self) -> Size { @demonstration?.turn else @logbook().flight.moves.size }
+pub fn App.turn(self) -> Size {
+  if @mode is :demonstrating(shown) { shown.turn } else { @logbook().flight.moves.size }
+}
 
 pub fn App.turn_in(self, index: LevelIndex) -> Size { @logbooks[index].flight.moves.size }
 
@@ -249,7 +254,7 @@ fn App.resume(edit self, index: LevelIndex, take logbook: Logbook) {
   @game = logbook.game(levels.all[index].start())
   @level_index = index
   @logbooks[index] = logbook
-  @demonstration = none
+  @mode = :flying
   @rebuff = none
   @is_new_best = false
 }
@@ -305,36 +310,53 @@ pub fn App.change_sky(edit self, step: Int) {
   @resume(index, @logbooks[index])
 }
 
+// Leaves the guide, the question, the list or a demonstration.
+pub fn App.return_to_flight(edit self) {
+  claim keeps_everything(old self, self) and @level_index == old @level_index
+  claim @mode is :flying
+
+  // Only a demonstration puts another game in the place of the player's.
+  if @is_demonstrating() { @resume(@level_index, @logbook()) } else { @mode = :flying }
+}
+
+pub fn App.open_guide(edit self) {
+  proved require not @is_demonstrating()
+
+  @mode = :reading_guide
+}
+
+pub fn App.ask_to_quit(edit self) {
+  proved require not @is_demonstrating()
+
+  @mode = :asking_to_quit
+}
+
 pub fn App.open_list(edit self) {
+  proved require not @is_demonstrating()
   claim keeps_everything(old self, self) and @level_index == old @level_index
 
   endings = List.filled_by(levels.all.size, index => {
     @logbooks[index].game(levels.all[index].start()).ending
   })
 
-  @sky_list = SkyList { chosen: @level_index, endings }
+  @mode = :choosing_sky(SkyList { chosen: @level_index, endings })
 }
 
 pub fn App.move_choice(edit self, step: Int) {
   claim keeps_everything(old self, self) and @level_index == old @level_index
 
-  if edit @sky_list is some(list) {
+  if edit @mode is :choosing_sky(list) {
     list.chosen = (list.chosen + step).floor_mod(levels.all.size)
   }
 }
 
-pub fn App.close_list(edit self) {
-  claim keeps_everything(old self, self) and @level_index == old @level_index
-
-  @sky_list = none
-}
-
 pub fn App.enter_chosen_sky(edit self) {
   claim keeps_everything(old self, self)
-  claim if old @sky_list is some(list) { @level_index == list.chosen }
+  claim if old @mode is :choosing_sky(list) { @level_index == list.chosen }
 
-  list = @sky_list.take() else return
-  if list.chosen != @level_index { @change_sky(list.chosen - @level_index) }
+  :choosing_sky(list) = @mode else return
+  step = list.chosen - @level_index
+  if step == 0 { @return_to_flight() } else { @change_sky(step) }
 }
 
 pub fn App.play(edit self, action: Action) {
@@ -389,19 +411,19 @@ pub fn App.watch_next(edit self) {
   @watched = if next < @game.birds.size { next } else { none }
 }
 
-pub fn App.is_demonstrating(self) -> Bool { @demonstration is not none }
+pub fn App.is_demonstrating(self) -> Bool { @mode is :demonstrating(_) }
 
 fn App.demonstrate(edit self, take flight: List<Action>, is_best: Bool) {
   proved require if is_best { @logbook().best == flight }
 
   @game = @level().start()
-  @demonstration = Demonstration { flight, is_best }
+  @mode = :demonstrating(Demonstration { flight, is_best })
   @rebuff = none
 }
 
 pub fn App.show_route(edit self) {
   claim keeps_everything(old self, self) and @level_index == old @level_index
-  claim @demonstration is some(shown) and not shown.is_best
+  claim @mode is :demonstrating(shown) and not shown.is_best
 
   @demonstrate(route.actions(@level().route), is_best: false)
 }
@@ -415,15 +437,8 @@ pub fn App.show_best(edit self) {
   }
 }
 
-pub fn App.stop_demonstration(edit self) {
-  claim keeps_everything(old self, self) and @level_index == old @level_index
-  claim not @is_demonstrating()
-
-  @resume(@level_index, @logbook())
-}
-
 pub fn App.can_take_over(self) -> Bool {
-  @demonstration is some(shown) and shown.turn > 0 and @game.ending is none
+  @mode is :demonstrating(shown) and shown.turn > 0 and @game.ending is none
 }
 
 // Makes the turns that have been shown into the player's flight.
@@ -432,7 +447,7 @@ pub fn App.take_over(edit self) {
 
   // The player gets just what was on show, and no turn passes.
   claim identical(@game, old @game) and @turn() == (old self).turn() and not @is_demonstrating()
-  claim if old @demonstration is some(shown) {
+  claim if old @mode is :demonstrating(shown) {
     @logbook().flight.moves == shown.flight[..shown.turn]
       and @logbook().flight.is_assisted == not shown.is_best
   }
@@ -447,7 +462,7 @@ pub fn App.take_over(edit self) {
       before.given_up + [before.flight]
     }
 
-  shown = @demonstration else panic("there's no demonstration to take over")
+  :demonstrating(shown) = @mode else panic("there's no demonstration to take over")
   var logbook = copy @logbook()
   logbook.take_over(Flight { moves: shown.flight[..shown.turn], is_assisted: not shown.is_best })
   @has_played = true
@@ -461,7 +476,7 @@ pub fn App.tick(edit self) {
   claim if not (old self).is_demonstrating() { identical(self, App { ..old self, beat: @beat }) }
 
   @beat += 1
-  if edit @demonstration is some(shown) and shown.flight.get(shown.turn) is some(action) {
+  if edit @mode is :demonstrating(shown) and shown.flight.get(shown.turn) is some(action) {
     if @game.refusal(action) is not none { panic("a demonstration has a move that's refused") }
     @game.play(action)
     shown.turn += 1

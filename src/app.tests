@@ -37,7 +37,7 @@ test "a save brings back every flight, undo and best, and opens on the list" (
   expect back.logbooks == app.logbooks and back.level_index == app.level_index
   expect back.game.wren == app.game.wren and back.game.birds == app.game.birds
   expect back.game.suspicions == app.game.suspicions and back.game.ending == app.game.ending
-  expect not back.is_reading_guide and back.sky_list?.chosen == app.level_index
+  expect back.mode is :choosing_sky(list) and list.chosen == app.level_index
 }
 
 test "a save from before takeovers holds just what its keys give today" {

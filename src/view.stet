@@ -2,7 +2,7 @@
 import extra/term_ui as ui
 import extra/tui { Color, Frame, Key, Run, Style }
 import ./advice { Advice }
-import ./app { App }
+import ./app { App, Demonstration }
 import ./game { Action }
 import ./guide
 import ./honors
@@ -73,7 +73,7 @@ pub fn show(edit app: App, size: (Int, Int)) {
       if event is :key(:char('z'), :ctrl) { app.save() }
 
       // It's passed on, so that Ctrl-C and Ctrl-Z still work.
-      app.is_asking_to_quit = false
+      if app.mode is :asking_to_quit { app.return_to_flight() }
       return false
     }
 
@@ -109,7 +109,7 @@ fn step(edit app: App) {
 }
 
 fn press(edit app: App, key: Key) {
-  spec is_confirmed = (old app).is_asking_to_quit and key == :char('y')
+  spec is_confirmed = (old app).mode is :asking_to_quit and key == :char('y')
 
   // It quits unasked only if there's no flight to lose, or the save is up to date.
   claim before ui.quit() {
@@ -125,30 +125,31 @@ fn press(edit app: App, key: Key) {
   // While the sky can't be seen, no key changes a flight, and only Esc and its answer do anything.
   claim if (old app).window is not :fits {
     app.progress() == (old app).progress()
-      and if key != :escape and not (old app).is_asking_to_quit { identical(app, old app) }
+      and if key != :escape and (old app).mode is not :asking_to_quit { identical(app, old app) }
   }
 
-  if app.window is not :fits and key is not :escape and not app.is_asking_to_quit { return }
-  if app.is_reading_guide {
-    app.is_reading_guide = false
-    return
+  if app.window is not :fits and key is not :escape and app.mode is not :asking_to_quit { return }
+  match app.mode {
+    :flying => press_in_flight(edit app, key)
+    :reading_guide => app.return_to_flight()
+    :asking_to_quit => {
+      app.return_to_flight()
+      if key is :char('y') { ui.quit() }
+    }
+    :choosing_sky(_) => press_in_list(edit app, key)
+    :demonstrating(_) => press_in_demonstration(edit app, key)
   }
+}
 
-  if app.is_asking_to_quit {
-    app.is_asking_to_quit = false
-    if key is :char('y') { ui.quit() }
-    return
-  }
+fn press_in_flight(edit app: App, key: Key) {
+  proved require app.mode is :flying
 
-  if app.sky_list is not none { return press_in_list(edit app, key) }
-  if key is :enter and app.can_take_over() and Sightline.is_change_seen() { return app.take_over() }
-  if app.is_demonstrating() { return app.stop_demonstration() }
   match key {
     :escape => {
       app.save()
-      if app.has_something_to_lose() { app.is_asking_to_quit = true } else { ui.quit() }
+      if app.has_something_to_lose() { app.ask_to_quit() } else { ui.quit() }
     }
-    :char('?') => app.is_reading_guide = true
+    :char('?') => app.open_guide()
     :char('m') => app.open_list()
     :tab => app.watch_next()
     :char('u') | :backspace => app.undo()
@@ -166,15 +167,23 @@ fn press_in_list(edit app: App, key: Key) {
     :up | :char('w') => app.move_choice(-1)
     :down | :char('x') => app.move_choice(1)
     :enter => app.enter_chosen_sky()
-    :escape | :char('m') => app.close_list()
+    :escape | :char('m') => app.return_to_flight()
     else => {}
+  }
+}
+
+fn press_in_demonstration(edit app: App, key: Key) {
+  if key is :enter and app.can_take_over() and Sightline.is_change_seen() {
+    app.take_over()
+  } else {
+    app.return_to_flight()
   }
 }
 
 // Centers the game on the terminal.
 fn draw(edit frame: Frame, app: App) {
   if app.window is :too_small or not has_room((frame.columns, frame.rows)) {
-    if app.is_asking_to_quit { return draw_cramped_question(edit frame) }
+    if app.mode is :asking_to_quit { return draw_cramped_question(edit frame) }
     warning: Text = if app.save_failure is none { "" } else { "{not_saved}. " }
     frame.put(0, 0, "{warning}The sky needs {screen_width} by {min_rows}.", Style {})
     frame.put(0, 1, "Enlarge the window.", Style {})
@@ -184,12 +193,12 @@ fn draw(edit frame: Frame, app: App) {
   rows = min(frame.rows, header_rows + space.rows + footer_rows)
   var page = dark_frame((screen_width, rows))
 
-  if app.is_reading_guide {
-    guide.draw(edit page)
-  } else if app.sky_list is some(list) {
-    sky_list.draw(edit page, app, list)
-  } else {
-    draw_game(edit page, app)
+  match app.mode {
+    :reading_guide => guide.draw(edit page)
+    :choosing_sky(list) => sky_list.draw(edit page, app, list)
+    :flying => draw_game(edit page, app, flight_status(app))
+    :demonstrating(shown) => draw_game(edit page, app, demonstration_status(app, shown))
+    :asking_to_quit => draw_game(edit page, app, Advice { tone: :danger, text: quit_question })
   }
 
   if app.save_failure is not none {
@@ -212,7 +221,7 @@ fn draw_cramped_question(edit frame: Frame) {
   }
 }
 
-fn draw_game(edit page: Frame, app: App) {
+fn draw_game(edit page: Frame, app: App, status: Advice) {
   footer = page.rows - footer_rows
   rows = footer - header_rows
   draw_header(edit page, app)
@@ -225,7 +234,7 @@ fn draw_game(edit page: Frame, app: App) {
     honors.draw_crowning(edit page, app)
   }
 
-  draw_footer(edit page, footer, status_of(app), app.level().tip)
+  draw_footer(edit page, footer, status, app.level().tip)
 }
 
 // Offers that don't fit on the advice's line take the tip's.
@@ -252,19 +261,18 @@ fn draw_header(edit page: Frame, app: App) {
   page.put(min(picture.width + 1, not_saved_column - 1 - turn.size), 0, turn, on_ink(muted))
 }
 
-fn status_of(app: App) -> Advice {
-  if app.is_asking_to_quit { return Advice { tone: :danger, text: quit_question } }
-  if app.demonstration is some(shown) {
-    flight = if shown.is_best { "your own best" } else { "one way to win" }
-    keys = if app.can_take_over() {
-      "Enter takes over. Any other key goes back."
-    } else {
-      "Any key goes back to your flight."
-    }
-
-    return Advice { tone: :chance, text: "Here's {flight}. {keys}" }
+fn demonstration_status(app: App, shown: Demonstration) -> Advice {
+  flight = if shown.is_best { "your own best" } else { "one way to win" }
+  keys = if app.can_take_over() {
+    "Enter takes over. Any other key goes back."
+  } else {
+    "Any key goes back to your flight."
   }
 
+  Advice { tone: :chance, text: "Here's {flight}. {keys}" }
+}
+
+fn flight_status(app: App) -> Advice {
   match app.rebuff {
     some(:no_best) => Advice { tone: :danger, text: "No win here yet." }
     // Once the flight has ended, the advice says more than the refusal would.
