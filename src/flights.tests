@@ -1,4 +1,4 @@
-// Winning flights that several tests fly, as the keys that play them.
+// Flights that several tests fly, as the keys that play them.
 
 // One for each sky, which wins it in exactly its par.
 pub const at_par: [Str; 5] = [
@@ -14,3 +14,6 @@ pub const thrifty_barnyard = "dsssssssssssssssdsssssswwssssssssw"
 
 // This takes 51 turns and 12 flaps.
 pub const slow_rookery = "dddsssssssssssdseddsstasssesssssssssdssssssessssssw"
+
+// From the crow's tree she taunts the hawk, and goes on taunting until it catches her on turn 28.
+pub const caught_in_cloudbank = "aaassssssssssasqwssaassaattt"

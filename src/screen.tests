@@ -8,7 +8,7 @@ pub data Letter { char: Char, style: Style }
 // The rows beside the ruler, from the top one down.
 pub data Screen { header: Text, rows: List<List<Letter>>, heights: List<Height> }
 
-// The frame has to be 80 columns wide.
+// The ruler has to be at the frame's left edge, as it is in a window that's 80 columns wide.
 pub fn Screen.new(frame: Frame) -> Screen {
   var screen = Screen { header: frame.text().lines()[0], rows: [], heights: [] }
   for runs in frame.runs() {
@@ -48,6 +48,11 @@ pub fn text(letters: [Letter]) -> Text {
 pub fn Screen.cell(self, spot: Spot) -> [Letter]? {
   row = try @heights.find(spot.y)
   @rows[row][3 + 3 * spot.x..6 + 3 * spot.x]
+}
+
+// Returns the text of a cell that's in view.
+pub fn Screen.glyphs(self, x: Int, y: Int) -> Text {
+  text(@cell(Spot { x: Column(x), y: Height(y) }) else panic("a cell is out of view"))
 }
 
 pub fn Screen.background(self, spot: Spot) -> Color? { (try @cell(spot))[0].style.background }

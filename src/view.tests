@@ -1,7 +1,8 @@
 import colors { ColorSupport }
 import ./bird { Bird, Species }
-import ./flights { at_par, slow_rookery, thrifty_barnyard }
+import ./flights { at_par, caught_in_cloudbank, slow_rookery, thrifty_barnyard }
 import ./game { Game }
+import ./player { question }
 import ./plumage
 import ./score { Score }
 import ./screen { Screen, listed_skies, on_terminal, text }
@@ -24,12 +25,32 @@ NoStalls is Sightline {
 
 with Sightline = NoStalls {}
 
-// Returns the text on the screen after the guide is closed and these keys are typed.
+// The game in a window that has no terminal behind it.
+type Sitting { app: App, size: (Int, Int), session: ui.Session }
+
+// Starts the game with no save, and closes the guide.
+fn Sitting.new(size: (Int, Int) = (80, 24)) -> Sitting {
+  var sitting = Sitting { app: App.new(), size, session: ui.Session.new(size) }
+  sitting.session.send_keys("\r")
+  sitting
+}
+
+fn Sitting.resize(edit self, size: (Int, Int)) {
+  @size = size
+  @session.resize(size)
+}
+
+// Sends the keys as a terminal would, lets that much time pass, and returns what's drawn.
+fn Sitting.send(edit self, keys: Str, pause: Duration = 0s) -> Frame {
+  @session.send_keys(keys)
+  @session.advance(pause)
+  @session.render((edit provider) => with ui.View = edit provider { show(edit @app, @size) })
+}
+
+// Returns the text on the screen after the guide is closed and these keys are sent.
 fn screen_after(keys: Str, size: (Int, Int) = (80, 24)) -> Text {
-  var app = App.new(), session = ui.Session.new(size)
-  session.send_keys("\r" + keys)
-  frame = session.render((edit provider) => with ui.View = edit provider { show(edit app, size) })
-  frame.text()
+  var sitting = Sitting(size)
+  sitting.send(keys).text()
 }
 
 test "the screen shows the wren and her wingbeats" {
@@ -62,22 +83,19 @@ test "n and p go round the skies, and r starts one again" {
   expect screen_after("nww r") == screen_after("n")
 }
 
-// Returns the three characters of a cell, while the ground is on the screen.
-fn cell(screen: Str, x: Int, y: Int) -> Text {
-  var glyphs = ""
-  for char in screen.lines()[20 - y].char_list()[3 + 3 * x..6 + 3 * x] { glyphs.push_char(char) }
-  glyphs
-}
-
 test "a bird arrives at each of its marks in that many turns" {
   (turns, x, y) = each((1, 7, 6), (2, 6, 5), (3, 5, 4))
-  expect cell(screen_after(""), x, y) == " {turns} "
-  expect cell(screen_after(" ".repeat(turns)), x, y).contains("p")
+  var sitting = Sitting()
+  expect Screen(sitting.send("")).glyphs(x, y) == " {turns} "
+  expect Screen(sitting.send(" ".repeat(turns))).glyphs(x, y).contains("p")
 }
 
 test "tab shows more of one bird's flight and what it sees, and then of none" {
-  expect cell(screen_after(""), 4, 1) == "   " and cell(screen_after("\t\t"), 4, 1) == " 6 "
-  expect cell(screen_after("\t\t"), 1, 9) == " · " and cell(screen_after("\t\t"), 0, 9) == "   "
+  var sitting = Sitting()
+  plain = Screen(sitting.send(""))
+  watching = Screen(sitting.send("\t\t"))
+  expect plain.glyphs(4, 1) == "   " and watching.glyphs(4, 1) == " 6 "
+  expect watching.glyphs(1, 9) == " · " and watching.glyphs(0, 9) == "   "
   expect screen_after("\t\t\t") == screen_after("")
 }
 
@@ -166,11 +184,15 @@ fn app_after(keys: Str) -> App {
   app
 }
 
-fn screen_of(app: App, rows: Size = 24) -> Screen {
-  var frame = Frame.new((80, rows))
+fn frame_of(app: App, size: (Int, Int) = (80, 24)) -> Frame {
+  var frame = Frame.new(size)
   draw(edit frame, app)
-  Screen(frame)
+  frame
 }
+
+fn text_of(app: App) -> Text { frame_of(app).text() }
+
+fn screen_of(app: App, rows: Size = 24) -> Screen { Screen(frame_of(app, (80, rows))) }
 
 // Returns the game at each turn of a sky's route, short of the crowning, whose banner hides the
 // sky.
@@ -352,10 +374,9 @@ test "each key flaps in its direction from the middle of its block" {
 
   for index, key in block {
     // One flap up leaves her in the open at (3, 1), with room on every side.
-    var app = App.new(), session = ui.Session.new((80, 24))
-    session.send_keys("\rw" + key)
-    _ = session.render((edit provider) => with ui.View = edit provider { show(edit app, (80, 24)) })
-    wren = app.game.wren
+    var sitting = Sitting()
+    _ = sitting.send("w" + key)
+    wren = sitting.app.game.wren
     expect (wren.at.x, wren.at.y, wren.wingbeats)
       == if index == 4 { (3, 0, 2) } else { (2 + index % 3, 2 - index / 3, 1) }
   }
@@ -368,8 +389,7 @@ test "0 taunts as t does, and Backspace undoes as u does" {
 }
 
 test "being caught is no win, and u takes it back" {
-  // From the crow's tree she taunts the cloudbank's hawk, and goes on taunting as it arrives.
-  keys = "nn" + "aaassssssssss asqwssaassaa ttt".replace(" ", "")
+  keys = "nn" + caught_in_cloudbank
   caught = app_after(keys)
   expect caught.game.ending == :caught and caught.crowns() == 0
   expect screen_after(keys).contains("The hawk has you.")
@@ -466,14 +486,8 @@ test "rising air and grain are drawn in just the cells where a bird finds them" 
   }
 }
 
-fn screen_in(palette: ColorSupport, app: App) -> Screen {
-  var frame = Frame.new((80, 32))
-  draw(edit frame, app)
-  Screen(on_terminal(frame, palette))
-}
-
 test "with 16 colors, a cloud and a bird's sight don't look like the empty sky" {
-  screen = screen_in(:ansi16, app_after("nn\t\t"))
+  screen = Screen(on_terminal(frame_of(app_after("nn\t\t"), (80, 32)), :ansi16))
 
   // In the cloudbank, the first is in a cloud, and the second is in the hawk's sight.
   spot = each(Spot { x: 12, y: 10 }, Spot { x: 9, y: 13 })
@@ -505,7 +519,7 @@ test "birds, marks, perches, clouds, rising air and sight can be made out on any
   for turn, app in along_route(each(0..levels.all.size)) {
     var watching = copy app
     type_keys(edit watching, "\t".repeat(turn % (app.game.birds.size + 1)))
-    check_legible(watching, screen_in(palette, watching))
+    check_legible(watching, Screen(on_terminal(frame_of(watching, (80, 32)), palette)))
   }
 }
 
@@ -611,7 +625,7 @@ test "undo goes on through earlier retries" {
 test "a flight that had ended comes back from a retry as it was" {
   (keys, ending) = each(
     (levels.all[0].route.replace(" ", ""), "The wren goes higher!"),
-    ("nn" + "aaassssssssss asqwssaassaa ttt".replace(" ", ""), "The hawk has you."),
+    ("nn" + caught_in_cloudbank, "The hawk has you."),
   )
 
   // Only the move that sets a best says "New best", so the last move is played a second time.
@@ -773,22 +787,14 @@ test "whatever keys are pressed, every flight can be got back as it was, and eac
   }
 }
 
-const question = "Quit, and lose your flights and crowns? [y] quits"
-
 type Outcome = quits | asks | goes_on
 
 // Types each group of keys, with a second between groups, once the guide is closed.
 fn outcome_of(groups: [Str]) -> Outcome {
-  var app = app_after(""), session = ui.Session.new((80, 24)), shown = ""
-  for keys in groups {
-    session.send_keys(keys)
-    session.advance(1s)
-    frame =
-      session.render((edit provider) => with ui.View = edit provider { show(edit app, (80, 24)) })
-    shown = frame.text()
-  }
-
-  if session.has_quit() { :quits } else if shown.contains(question) { :asks } else { :goes_on }
+  var sitting = Sitting(), shown = ""
+  for keys in groups { shown = sitting.send(keys, pause: 1s).text() }
+  if sitting.session.has_quit() { return :quits }
+  if shown.contains(question) { :asks } else { :goes_on }
 }
 
 test "Esc quits at once until a turn is played" {
@@ -824,12 +830,9 @@ test "any other key only dismisses the question" {
   )
   expect outcome_of(["d", "\x1b", key, "y"]) == :goes_on
 
-  var app = app_after("d"), session = ui.Session.new((80, 24))
-  session.send_keys("\x1b")
-  session.send_keys(key)
-  frame =
-    session.render((edit provider) => with ui.View = edit provider { show(edit app, (80, 24)) })
-  expect frame.text() == screen_after("d")
+  var sitting = Sitting()
+  expect sitting.send("d\x1b").text().contains(question)
+  expect sitting.send(key).text() == screen_after("d")
 }
 
 test "the question waits for an answer" { expect outcome_of(["d", "\x1b", "", "", ""]) == :asks }
@@ -843,19 +846,17 @@ test "the question shows in a window of any size, as far as it has cells" {
   press(edit app, :escape)
   rows = each(0, 1, 2, 3, 7, 23, 24, 60)
   for columns in 0..=90 {
-    var frame = Frame.new((columns, rows))
-    draw(edit frame, app)
-    shown = frame.text().words().list().join("")
+    shown = frame_of(app, (columns, rows)).text().words().list().join("")
     expect shown.contains(question.first_bytes(columns * rows).replace(" ", ""))
   }
 }
 
 test "in a narrow window the question is broken between words" {
-  var app = app_after("d"), session = ui.Session.new((30, 10))
-  session.send_keys("\x1b")
-  frame =
-    session.render((edit provider) => with ui.View = edit provider { show(edit app, (30, 10)) })
-  expect frame.text().trim().lines() == ["Quit, and lose your flights", "and crowns? [y] quits"]
+  var sitting = Sitting()
+  _ = sitting.send("d")
+  sitting.resize((30, 10))
+  expect sitting.send("\x1b").text().trim().lines()
+    == ["Quit, and lose your flights", "and crowns? [y] quits"]
 }
 
 test "a best gives way to fewer turns or fewer flaps, and to nothing else" {
@@ -917,12 +918,6 @@ test "the banner widens for a very long flight" {
     .any(row => text(row).contains(" Height 18, in 1,114 turns, 545 flaps "))
 }
 
-fn text_of(app: App) -> Text {
-  var frame = Frame.new((80, 24))
-  draw(edit frame, app)
-  frame.text()
-}
-
 test "b plays the player's best and v the route, a turn on each beat, until any key is pressed" {
   (key, flight, caption) =
     each(("b", at_par[1], "Here's your own best."), ("v", slow_rookery, "Here's one way to win."))
@@ -942,7 +937,7 @@ test "b plays the player's best and v the route, a turn on each beat, until any 
 }
 
 test "with no best, b says so and changes nothing, even once she's caught" {
-  keys = each("dsssss", "nn" + "aaassssssssssasqwssaassaattt", at_par[0] + "ns")
+  keys = each("dsssss", "nn" + caught_in_cloudbank, at_par[0] + "ns")
   var lines = screen_after(keys).lines().map(line => Text(line))
   lines[21] = " No win here yet."
   expect screen_after(keys + "b").lines().map(line => Text(line)) == lines
@@ -956,10 +951,8 @@ test "the line of keys names m, and all of it fits" {
 }
 
 test "the list says how each sky stands, and can be read with no colors" {
-  app = app_after("{at_par[0]}n{slow_rookery}rddn" + "aaassssssssssasqwssaassaattt" + "m")
-  var frame = Frame.new((80, 24))
-  draw(edit frame, app)
-  shown = on_terminal(frame, :no_color).text()
+  app = app_after("{at_par[0]}n{slow_rookery}rddn{caught_in_cloudbank}m")
+  shown = on_terminal(frame_of(app), :no_color).text()
   expect shown.contains("2 crowns and 1 star\n")
   expect listed_skies(shown) == [
     "1. The Barnyard ♛★ 34 turns, 9 flaps Par 34 Turn 34, crowned",
