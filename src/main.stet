@@ -10,8 +10,8 @@ import terminal
 import unix
 import extra/term_ui as ui
 import ./app { App }
+import ./key_timing { KeyTiming, Relay, Tracker, Traffic }
 import ./save_file { Unusable }
-import ./sightline { Relay, Sightline, Tracker, Traffic }
 import ./view
 
 // The Wren Goes Higher: climb the sky by hopping from bird to bird.
@@ -28,7 +28,7 @@ claim never uses files except [save_file.lock, save_file.load, save_file.store]
 const time_to_stop = 5s
 
 fn run_view(edit app: App) -> ui.Ending {
-  with Sightline, Traffic = Tracker(Clock.monotonic()), ScreenIo = Relay {} {
+  with KeyTiming, Traffic = Tracker(Clock.monotonic()), ScreenIo = Relay {} {
     ui.run(
       edit app,
       ui.Options { uses_mouse: false },

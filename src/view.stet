@@ -6,11 +6,11 @@ import ./app { App, Demonstration }
 import ./game { Action }
 import ./guide
 import ./honors
+import ./key_timing { KeyTiming }
 import ./picture
 import ./roster
 import ./route
 import ./scenery { dark_frame, gold, ink, muted, on_ink, pale }
-import ./sightline { Sightline }
 import ./sky_list
 import ./space
 
@@ -62,7 +62,7 @@ pub fn show(edit app: App, size: (Int, Int)) {
 
   if not has_room(size) {
     (app.window, app.is_step_due) = (:too_small, false)
-  } else if app.window is :returning and Sightline.is_change_seen() {
+  } else if app.window is :returning and KeyTiming.is_change_seen() {
     app.window = :fits
   }
 
@@ -87,11 +87,11 @@ pub fn show(edit app: App, size: (Int, Int)) {
 
   // Keys that are waiting were pressed on the old picture, so they come before any change to it.
   is_listening = has_room(size)
-    and (app.window is :too_small or app.is_step_due or not Sightline.is_change_seen())
-  if is_listening and ui.every("listen", listen_time) and Sightline.is_quiet() {
+    and (app.window is :too_small or app.is_step_due or not KeyTiming.is_change_seen())
+  if is_listening and ui.every("listen", listen_time) and KeyTiming.is_quiet() {
     if app.window is :too_small {
       app.window = :returning
-      Sightline.note_change()
+      KeyTiming.note_change()
     } else if app.window is :fits and app.is_step_due {
       step(edit app)
     }
@@ -105,7 +105,7 @@ fn step(edit app: App) {
   turn = app.turn()
   app.is_step_due = false
   app.tick()
-  if app.turn() != turn { Sightline.note_change() }
+  if app.turn() != turn { KeyTiming.note_change() }
 }
 
 fn press(edit app: App, key: Key) {
@@ -120,7 +120,7 @@ fn press(edit app: App, key: Key) {
     app.is_saved()
   }
 
-  claim before App.take_over(_) { last Sightline.is_change_seen returned true }
+  claim before App.take_over(_) { last KeyTiming.is_change_seen returned true }
 
   // While the sky can't be seen, no key changes a flight, and only Esc and its answer do anything.
   claim if (old app).window is not :fits {
@@ -173,7 +173,7 @@ fn press_in_list(edit app: App, key: Key) {
 }
 
 fn press_in_demonstration(edit app: App, key: Key) {
-  if key is :enter and app.can_take_over() and Sightline.is_change_seen() {
+  if key is :enter and app.can_take_over() and KeyTiming.is_change_seen() {
     app.take_over()
   } else {
     app.return_to_flight()

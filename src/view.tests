@@ -15,7 +15,7 @@ const needs_a_bird = "No wingbeats, and no rest up here. You need a bird, or u t
 // A Session runs the view with no terminal, so nothing ever stalls.
 type NoStalls {}
 
-NoStalls is Sightline {
+NoStalls is KeyTiming {
   fn is_quiet(self) -> Bool { true }
 
   fn note_change(self) {}
@@ -23,7 +23,7 @@ NoStalls is Sightline {
   fn is_change_seen(self) -> Bool { true }
 }
 
-with Sightline = NoStalls {}
+with KeyTiming = NoStalls {}
 
 // The game in a window that has no terminal behind it.
 type Sitting { app: App, size: (Int, Int), session: ui.Session }

@@ -11,7 +11,7 @@ import tasks
 const max_lag = 40ms
 
 // What the view can ask.
-pub port Sightline {
+pub port KeyTiming {
   // Whether the game has just looked for keys, and found none.
   is_quiet() -> Bool
 
@@ -44,7 +44,7 @@ pub fn Tracker.new(now: MonotonicTime) -> Tracker {
   Tracker { change: :drawn(now), no_keys_at: now }
 }
 
-pub Tracker is Sightline {
+pub Tracker is KeyTiming {
   fn is_quiet(self) -> Bool { @has_found_no_keys }
 
   fn note_change(edit self) { @change = :undrawn }
