@@ -1,14 +1,16 @@
 import colors { ColorSupport }
 import ./bird { Bird, Species }
+import ./controls { press }
 import ./flights { at_par, caught_in_cloudbank, slow_rookery, thrifty_barnyard }
-import ./game { Game }
+import ./game { Action, Game }
+import ./levels
 import ./player { question }
 import ./plumage
+import ./route
 import ./score { Score }
 import ./screen { Screen, listed_skies, on_terminal, text }
 import ./sight { can_see, look }
 import ./space { Column, Height, Spot }
-import ./levels
 
 const needs_a_bird = "No wingbeats, and no rest up here. You need a bird, or u to undo."
 
