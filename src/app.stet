@@ -1,4 +1,5 @@
-// What the player is doing. This module knows nothing about the screen.
+// What the player is doing and has flown, and whether that's saved. Keys, timers and drawing are
+// left to controls, pacing and view.
 import io
 import ./forecast
 import ./game { Action, Ending, Game, Refusal }
@@ -29,13 +30,7 @@ pub type Mode =
 // Why a key did nothing: the rules refused its move, or it asked for a best where there's none.
 pub type Rebuff = refused(Refusal) | no_best
 
-// A window that has grown is `returning` until the player can be taken to have seen the sky again.
-pub type Window = fits | too_small | returning
-
 pub type App {
-  pub window: Window = :fits,
-  // Whether a beat has come that a demonstration has yet to follow.
-  pub is_step_due: Bool = false,
   pub readonly mode: Mode = :reading_guide,
   // Whether the player has played or taken over any turn, even if it was undone, or has a save.
   pub readonly has_played: Bool = false,

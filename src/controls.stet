@@ -4,6 +4,7 @@ import extra/tui { Event, Key }
 import ./app { App }
 import ./game { Action }
 import ./key_timing { KeyTiming }
+import ./pacing { Pace }
 import ./route
 
 // The number pad and the arrows fly as the letters around S do.
@@ -23,10 +24,10 @@ table action_for(key: Key) -> Action? {
 }
 
 // Returns false if the event should be passed on, so that Ctrl-C and Ctrl-Z still work.
-pub fn handle(edit app: App, event: Event) -> Bool {
+pub fn handle(edit app: App, event: Event, pace: Pace) -> Bool {
   :key(key, mods) = event else return false
   if mods is :plain {
-    press(edit app, if key is :char(letter) { :char(letter.lower_ascii()) } else { key })
+    press(edit app, if key is :char(letter) { :char(letter.lower_ascii()) } else { key }, pace)
     return true
   }
 
@@ -36,7 +37,7 @@ pub fn handle(edit app: App, event: Event) -> Bool {
   false
 }
 
-pub fn press(edit app: App, key: Key) {
+pub fn press(edit app: App, key: Key, pace: Pace) {
   spec is_confirmed = (old app).mode is :asking_to_quit and key == :char('y')
 
   // It quits unasked only if there's no flight to lose, or the save is up to date.
@@ -51,12 +52,12 @@ pub fn press(edit app: App, key: Key) {
   claim before App.take_over(_) { last KeyTiming.is_change_seen returned true }
 
   // While the sky can't be seen, no key changes a flight, and only Esc and its answer do anything.
-  claim if (old app).window is not :fits {
+  claim if not pace.is_live() {
     app.progress() == (old app).progress()
       and if key != :escape and (old app).mode is not :asking_to_quit { identical(app, old app) }
   }
 
-  if app.window is not :fits and key is not :escape and app.mode is not :asking_to_quit { return }
+  if not pace.is_live() and key is not :escape and app.mode is not :asking_to_quit { return }
   match app.mode {
     :flying => press_in_flight(edit app, key)
     :reading_guide => app.return_to_flight()

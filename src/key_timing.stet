@@ -10,7 +10,7 @@ import tasks
 // between counts as pressed on it, if that moment is no longer than this.
 const max_lag = 40ms
 
-// What the view can ask.
+// What the pacing and the controls can ask.
 pub port KeyTiming {
   // Whether the game has just looked for keys, and found none.
   is_quiet() -> Bool

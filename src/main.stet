@@ -8,11 +8,9 @@ import settings
 import sockets
 import terminal
 import unix
-import extra/term_ui as ui
 import ./app { App }
-import ./key_timing { KeyTiming, Relay, Tracker, Traffic }
+import ./event_loop
 import ./save_file { Unusable }
-import ./view
 
 // The Wren Goes Higher: climb the sky by hopping from bird to bird.
 data Options {
@@ -27,23 +25,11 @@ claim never uses files except [save_file.lock, save_file.load, save_file.store]
 // How long the game has to leave the screen after a signal such as SIGTERM.
 const time_to_stop = 5s
 
-fn run_view(edit app: App) -> ui.Ending {
-  with KeyTiming, Traffic = Tracker(Clock.monotonic()), ScreenIo = Relay {} {
-    ui.run(
-      edit app,
-      ui.Options { uses_mouse: false },
-      (edit draft, edit provider) => with ui.View = edit provider {
-        view.show(edit draft, ScreenIo.size())
-      },
-    )
-  }
-}
-
-// Takes over the terminal, runs the view until it ends, and then puts the terminal back. Returns
-// the exit code, and the signal that ended the view if one did.
+// Takes over the terminal, runs the game until it ends, and then puts the terminal back. Returns
+// the exit code, and the signal that ended the game if one did.
 fn run_on_screen(edit app: App) -> (u8, unix.SignalKind?) {
   (ending, received) = terminal.full_screen(time_to_stop, screen => with ScreenIo = screen.io() {
-    run_view(edit app)
+    event_loop.run(edit app)
   }) catch e {
     return (io.report(1, "wren: can't use the terminal: {e}"), none)
   }
@@ -60,7 +46,7 @@ fn play(edit app: App) -> u8 {
   sockets.ignore_signals([:int, :quit, :term, :hup], () => {
     (exit_code, received) = run_on_screen(edit app)
 
-    // Ctrl-C or a signal can end the game before the view has saved.
+    // Ctrl-C or a signal can end the game before it has saved.
     app.save()
     if app.save_failure is some(cause) { Log.line("wren: not saved: {save_file.explain(cause)}") }
 

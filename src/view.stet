@@ -1,12 +1,10 @@
-// What the screen shows, and what each key does.
-import extra/term_ui as ui
+// What the screen shows.
 import extra/tui { Color, Frame, Run, Style }
 import ./advice { Advice }
 import ./app { App, Demonstration }
-import ./controls
 import ./guide
 import ./honors
-import ./key_timing { KeyTiming }
+import ./pacing { Pace }
 import ./picture
 import ./roster
 import ./scenery { dark_frame, gold, ink, muted, on_ink, pale }
@@ -17,13 +15,6 @@ const screen_width = 80
 const min_rows = 24
 const header_rows = 1
 const footer_rows = 3
-const beat_time = 400ms
-
-// How long the game listens before it can tell that no key is waiting.
-const listen_time = 10ms
-
-// Keys that come in a burst share one write. This has to stay well under a second.
-const save_delay = 200ms
 
 const key_help = "qweadzxc flap  space rest  t taunt  tab watch  u undo  m list  ? help  esc quit"
 const not_saved = "Not saved"
@@ -36,55 +27,14 @@ table tone_color(tone: advice.Tone) -> Color {
   :danger => scenery.alarm
 }
 
-fn has_room(size: (Int, Int)) -> Bool { size.0 >= screen_width and size.1 >= min_rows }
-
-// This runs again after every key or timer, so outside a handler, make only changes that can be
-// repeated. `size` is the window's at this moment, since a timer can come before the next layout.
-pub fn show(edit app: App, size: (Int, Int)) {
-  claim before App.tick(ticked) { has_room(size) and ticked.window is :fits }
-
-  if not has_room(size) {
-    (app.window, app.is_step_due) = (:too_small, false)
-  } else if app.window is :returning and KeyTiming.is_change_seen() {
-    app.window = :fits
-  }
-
-  ui.intercept_keys(event => controls.handle(edit app, event))
-  if app.window is :fits and ui.every("beat", beat_time) {
-    if app.is_demonstrating() { app.is_step_due = true } else { app.tick() }
-  }
-
-  // Keys that are waiting were pressed on the old picture, so they come before any change to it.
-  is_listening = has_room(size)
-    and (app.window is :too_small or app.is_step_due or not KeyTiming.is_change_seen())
-  if is_listening and ui.every("listen", listen_time) and KeyTiming.is_quiet() {
-    if app.window is :too_small {
-      app.window = :returning
-      KeyTiming.note_change()
-    } else if app.window is :fits and app.is_step_due {
-      step(edit app)
-    }
-  }
-
-  if app.has_changes and ui.every("save", save_delay) { app.save() }
-  ui.canvas((edit frame) => draw(edit frame, app))
-}
-
-fn step(edit app: App) {
-  turn = app.turn()
-  app.is_step_due = false
-  app.tick()
-  if app.turn() != turn { KeyTiming.note_change() }
-}
+pub fn has_room(size: (Int, Int)) -> Bool { size.0 >= screen_width and size.1 >= min_rows }
 
 // Centers the game on the terminal.
-fn draw(edit frame: Frame, app: App) {
-  if app.window is :too_small or not has_room((frame.columns, frame.rows)) {
-    if app.mode is :asking_to_quit { return draw_cramped_question(edit frame) }
-    warning: Text = if app.save_failure is none { "" } else { "{not_saved}. " }
-    frame.put(0, 0, "{warning}The sky needs {screen_width} by {min_rows}.", Style {})
-    frame.put(0, 1, "Enlarge the window.", Style {})
-    return
+pub fn draw(edit frame: Frame, app: App, pace: Pace) {
+  // Either can hold without the other. The pace hides the sky for a moment after the window has
+  // grown, and the frame keeps the window's old size until the next layout.
+  if pace.hides_sky() or not has_room((frame.columns, frame.rows)) {
+    return draw_too_small(edit frame, app)
   }
 
   rows = min(frame.rows, header_rows + space.rows + footer_rows)
@@ -104,6 +54,13 @@ fn draw(edit frame: Frame, app: App) {
 
   frame = dark_frame((frame.columns, frame.rows))
   frame.put_frame((frame.columns - screen_width) / 2, (frame.rows - rows) / 2, page)
+}
+
+fn draw_too_small(edit frame: Frame, app: App) {
+  if app.mode is :asking_to_quit { return draw_cramped_question(edit frame) }
+  warning: Text = if app.save_failure is none { "" } else { "{not_saved}. " }
+  frame.put(0, 0, "{warning}The sky needs {screen_width} by {min_rows}.", Style {})
+  frame.put(0, 1, "Enlarge the window.", Style {})
 }
 
 // Breaks the question between words if there's room, and otherwise wherever a row ends.

@@ -1,8 +1,12 @@
 import colors { ColorSupport }
+import extra/term_ui as ui
+import extra/tui { Key }
 import ./bird { Bird, Species }
-import ./controls { press }
+import ./controls
+import ./event_loop { show }
 import ./flights { at_par, caught_in_cloudbank, slow_rookery, thrifty_barnyard }
 import ./game { Action, Game }
+import ./key_timing { KeyTiming }
 import ./levels
 import ./player { question }
 import ./plumage
@@ -28,7 +32,7 @@ NoStalls is KeyTiming {
 with KeyTiming = NoStalls {}
 
 // The game in a window that has no terminal behind it.
-type Sitting { app: App, size: (Int, Int), session: ui.Session }
+type Sitting { app: App, pace: Pace = :steady, size: (Int, Int), session: ui.Session }
 
 // Starts the game with no save, and closes the guide.
 fn Sitting.new(size: (Int, Int) = (80, 24)) -> Sitting {
@@ -46,7 +50,9 @@ fn Sitting.resize(edit self, size: (Int, Int)) {
 fn Sitting.send(edit self, keys: Str, pause: Duration = 0s) -> Frame {
   @session.send_keys(keys)
   @session.advance(pause)
-  @session.render((edit provider) => with ui.View = edit provider { show(edit @app, @size) })
+  @session.render((edit provider) => with ui.View = edit provider {
+    show(edit @app, edit @pace, @size)
+  })
 }
 
 // Returns the text on the screen after the guide is closed and these keys are sent.
@@ -173,6 +179,8 @@ test "any keys, in a window of any size, leave her wingbeats on show" (
   expect screen_after(keys, (80 + extra.0 % 40, 24 + extra.1 % 20)).contains("Wingbeats")
 }
 
+fn press(edit app: App, key: Key) { controls.press(edit app, key, :steady) }
+
 fn type_keys(edit app: App, keys: Str) {
   for key in keys.chars {
     press(edit app, if key == '\t' { :tab } else { :char(key) })
@@ -188,7 +196,7 @@ fn app_after(keys: Str) -> App {
 
 fn frame_of(app: App, size: (Int, Int) = (80, 24)) -> Frame {
   var frame = Frame.new(size)
-  draw(edit frame, app)
+  draw(edit frame, app, :steady)
   frame
 }
 
