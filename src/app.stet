@@ -1,13 +1,12 @@
 // What the player is doing and has flown, and whether that's saved. Keys, timers and drawing are
 // left to controls, pacing and view.
-import io
 import ./forecast
 import ./game { Action, Ending, Game, Refusal }
 import ./levels { Level }
 import ./logbook { Flight, Logbook, flown, is_legal, is_sound }
 import ./progress { Progress }
 import ./route
-import ./save_file { OwnVersions }
+import ./save_file { NotSaved, OwnVersions }
 import ./score { Score }
 
 pub type LevelIndex = Int where 0 <= it < levels.all.size
@@ -52,7 +51,7 @@ pub type App {
   // Whether the progress has changed since the last try at saving it.
   pub readonly has_changes: Bool = false,
   // Why that try failed.
-  pub readonly save_failure: io.Error? = none,
+  pub readonly save_failure: NotSaved? = none,
 }
   claim @logbooks.size == levels.all.size
 

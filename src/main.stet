@@ -48,7 +48,7 @@ fn play(edit app: App) -> u8 {
 
     // Ctrl-C or a signal can end the game before it has saved.
     app.save()
-    if app.save_failure is some(cause) { Log.line("wren: not saved: {save_file.explain(cause)}") }
+    if app.save_failure is some(cause) { Log.line("wren: not saved: {cause}") }
 
     // This sets a time limit for main to return, so it has to come after the write.
     if received is some(signal) { Signals.exit_with_signal(signal) }

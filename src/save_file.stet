@@ -32,6 +32,18 @@ pub Unusable is Shown {
   }
 }
 
+// Why a write failed. The game goes on without it.
+pub type NotSaved = changed(path: Text) | disk_error(io.Error)
+
+pub NotSaved is Shown {
+  fn text(self) -> LogLine {
+    match self {
+      :changed(path) => "the save changed while the game ran, so {path} was left as it is"
+      :disk_error(cause) => "{cause}"
+    }
+  }
+}
+
 // Keeps other copies of the game out until the result is dropped, or this copy ends in any way.
 pub fn lock(path: Path) -> io.Lock {
   claim never uses files except [files.read, io.lock]
@@ -60,19 +72,32 @@ fn OwnVersions.only(contents: [u8]) -> OwnVersions { OwnVersions { digests: [sha
 
 fn OwnVersions.has(self, contents: [u8]) -> Bool { @digests.has(sha256(contents)) }
 
-// Returns none if there's no file.
-fn read_contents(path: Path) -> List<u8>? {
+// A write that fails leaves what it found or what it tried to write. If it found no file, the
+// earlier versions are kept, since one may have been moved away and can still be put back.
+fn OwnVersions.note_failed_write(edit self, found: List<u8>?, tried: [u8]) {
+  if found is some(was) { self = OwnVersions.only(was) }
+  @digests.push(sha256(tried))
+}
+
+// What's in the save's place.
+type Found =
+  | nothing
+  | save(List<u8>)  // It begins as a save does, but may be damaged.
+  | other_file
+  | not_a_file(io.Error)  // It's a folder, a pipe or a device.
+
+fn look_at(path: Path) -> Found {
   {
     // The name may be that of a pipe or of some huge file, so it isn't simply read.
     file = file_details.open_regular_file(path)
-    if file.read_exact(0, progress.heading.size) != progress.heading.bytes {
-      fail Unusable.not_a_save(path)
+    if file.read_exact(0, progress.heading.size) != progress.heading.bytes { return :other_file }
+    :save(file.read_all())
+  } catch cause {
+    match cause.reason {
+      :missing | :not_folder => :nothing
+      :is_folder | :not_file => :not_a_file(cause)
+      else => fail cause
     }
-
-    file.read_all()
-  } catch io.Error(cause) {
-    if cause.reason is :missing | :not_folder { return none }
-    fail Unusable.unreadable(cause)
   }
 }
 
@@ -80,9 +105,26 @@ fn read_contents(path: Path) -> List<u8>? {
 pub fn load(path: Path) -> (Progress, OwnVersions)? {
   claim never uses files except [files.read]
 
-  contents = try read_contents(path)
+  found = look_at(path) catch cause { fail Unusable.unreadable(cause) }
+  contents = match found {
+    :nothing => return none
+    :save(held) => held
+    :other_file => fail Unusable.not_a_save(path)
+    :not_a_file(cause) => fail Unusable.unreadable(cause)
+  }
+
   saved = progress.decode(contents) else fail Unusable.damaged(path)
   (saved, OwnVersions.only(contents))
+}
+
+// Returns the version of the save that's on the disk, or none if there's no file.
+fn read_own_version(path: Path, own: OwnVersions) -> List<u8>? {
+  found = look_at(path) catch cause { fail NotSaved.disk_error(cause) }
+  match take found {
+    :nothing => none
+    :save(contents) if own.has(contents) => contents
+    :save(_) | :other_file | :not_a_file(_) => fail NotSaved.changed(path.display())
+  }
 }
 
 // Fails with `:changed`, and writes nothing, if the file is there and isn't one of `own`.
@@ -102,27 +144,15 @@ pub fn store(path: Path, latest: Progress, edit own: OwnVersions) {
     own.has(contents) and if replaced.bytes is some(was) { own.has(was) }
   }
 
-  found = read_contents(path) catch e {
-    if e is :unreadable(cause) and cause.reason is not :is_folder | :not_file { fail cause }
-    fail io.error(path, :changed)
-  }
-
-  if found is some(was) {
-    if not own.has(was) { fail io.error(path, :changed) }
-    own = OwnVersions.only(was)
-  }
-
+  found = Snapshot { bytes: read_own_version(path, own) }
   contents = progress.encode(latest)
-  own.digests.push(sha256(contents))
-  Snapshot { bytes: found }.replace_if_unchanged(path, contents, mode: new_file_mode)
-  own = OwnVersions.only(contents)
-}
+  found.replace_if_unchanged(path, contents, mode: new_file_mode) catch cause {
+    own.note_failed_write(found.bytes, contents)
 
-// Says why `store` failed.
-pub fn explain(cause: io.Error) -> LogLine {
-  if cause.reason is :changed {
-    "the save changed while the game ran, so {cause.path} was left as it is"
-  } else {
-    "{cause}"
+    // The file is looked at again just before it's replaced, and may have changed by then.
+    if cause.reason is :changed { fail NotSaved.changed(cause.path) }
+    fail NotSaved.disk_error(cause)
   }
+
+  own = OwnVersions.only(contents)
 }

@@ -626,6 +626,18 @@ test "a save that's replaced while a slow write is under way is left alone" with
   })
 }
 
+test "if the save is replaced during the last write, she's told that it changed" with scenarios {
+  at_home(() => {
+    game = about_to_win()
+    set_disk_fault(:slow(1s))
+    game.type_text("w\x03")
+    wait(500ms)
+    write_file(home_save, "hello")
+    expect game.wait_for_exit(3s) == 130 and game.stderr().contains(changed_message)
+    expect read_file_bytes(home_save) == "hello".bytes
+  })
+}
+
 // Puts those bytes in the save's place, or with none removes it.
 fn put_in_place(contents: List<u8>?) {
   if contents is some(other) {
