@@ -152,16 +152,6 @@ pub fn Game.play(edit self, action: Action) {
     }
   }
 
-  // There's no free flight: unless she pays, or a bird takes her, she can only drop.
-  claim @wren.wingbeats < before.wingbeats
-    or (@wren.at.x == before.at.x and @wren.at.y <= before.at.y)
-    or any bird in @birds { bird.at == @wren.at }
-
-  // Without paying or riding, she can't hover, and she never drops through a perch.
-  claim if takes_turn and @wren.wingbeats >= before.wingbeats and not has_ride {
-    @wren.at.y == before.at.y - if @sky.is_perch(before.at) { 0 } else { 1 }
-  }
-
   // Every bird's count is exact, on the turn that she boards it too. She's left aboard the bird
   // that carried her unless its count is full, and aboard no other.
   claim if takes_turn and @ending is none {
@@ -178,24 +168,6 @@ pub fn Game.play(edit self, action: Action) {
   }
 
   claim if @ending is not none { identical(@suspicions, old @suspicions) }
-
-  // A bird that she isn't with never grows more suspicious.
-  claim every index, now in @suspicions {
-    now.count <= (old @suspicions)[index].count or @birds[index].at == @wren.at
-  }
-
-  // A carrier keeps her until the turn that its count fills, and no bird turns wary before that.
-  claim if is_on and action is not :flap(_) and before.place is :aboard(index) {
-    @suspicions[index].count == min(
-      (old @suspicions)[index].count + if action is :taunt { 3 } else { 1 },
-      (old @suspicions)[index].limit,
-    ) and (@wren.place == before.place) == (@suspicions[index].count < @suspicions[index].limit)
-  }
-
-  claim every index, now in @suspicions {
-    now.limit == (old @suspicions)[index].limit
-      and if now.is_wary and not (old @suspicions)[index].is_wary { now.count == now.limit }
-  }
 
   // However she got to a perch or a bird, she's hidden there unless she taunts. The birds then fly
   // as if there were no wren.
@@ -218,8 +190,16 @@ pub fn Game.play(edit self, action: Action) {
       })
   }
 
-  // The crown is for passing every bird's best, on a wingbeat of her own.
+  // She's crowned exactly when she passes the summit.
   claim if is_on { (@ending == :crowned) == (@wren.at.y > @sky.summit) }
+
+  // Those are the rules. The last two claims add none, and are here to catch a mistake in them.
+  // Without paying or riding, she can't hover, and she never drops through a perch.
+  claim if takes_turn and @wren.wingbeats >= before.wingbeats and not has_ride {
+    @wren.at.y == before.at.y - if @sky.is_perch(before.at) { 0 } else { 1 }
+  }
+
+  // She's only ever crowned above every bird, and on a wingbeat of her own.
   claim if is_on and @ending == :crowned {
     has_flown and every bird in @birds { bird.at.y < @wren.at.y }
   }
