@@ -68,23 +68,39 @@ fn check_outlook(game: Game) -> Bool {
   is_stuck
 }
 
-test "she's told to retry only once she's caught, and that she needs a bird just when she does" {
-  var rng = random.new(1), turns_stuck = 0
-  moves = route.actions("qweadzxc sss t")
-  for level in levels.all {
-    // Random moves seldom leave the ground, so they begin at each turn of the route.
-    var on_route = level.start()
-    for step in route.actions(level.route) {
-      on_route.play(step)
-      for _ in 0..12 {
-        var game = copy on_route
-        for _ in 0..12 {
-          if check_outlook(game) { turns_stuck += 1 }
-          game.play(moves[rng.below(moves.size)])
-        }
-      }
+// Makes short random flights in every sky, and visits each turn of them. Random moves seldom leave
+// the ground, so a dozen begin at each turn of the route. One ends early if `visit` returns false.
+fn wander(seed: Int, letters: Str, visit: fn(Game) -> Bool) {
+  var rng = random.new(seed)
+  moves = route.actions(letters)
+  for start in games_along_routes().flat_map(game => List.filled(12, game)) {
+    var game = copy start
+    for _ in 0..12 {
+      if not visit(game) { break }
+      game.play(moves[rng.below(moves.size)])
     }
   }
+}
+
+fn games_along_routes() -> List<Game> {
+  var games = List<Game>()
+  for level in levels.all {
+    var game = level.start()
+    for step in route.actions(level.route) {
+      game.play(step)
+      games.push(game)
+    }
+  }
+
+  games
+}
+
+test "she's told to retry only once she's caught, and that she needs a bird just when she does" {
+  var turns_stuck = 0
+  wander(seed: 1, letters: "qweadzxc sss t", game => {
+    if check_outlook(game) { turns_stuck += 1 }
+    true
+  })
 
   expect turns_stuck > 100
 }
@@ -115,36 +131,26 @@ fn would_drop_in_open(game: Game) -> Bool {
 }
 
 test "a taunt that lures a hawk is offered unless it gets her caught or dropped in the open" {
-  var rng = random.new(2), offered = 0, dropped_on_perch = 0, dropped_in_open = 0
-  moves = route.actions("qweadzxc ssssss tt")
-  for level in levels.all {
-    var on_route = level.start()
-    for step in route.actions(level.route) {
-      on_route.play(step)
-      for _ in 0..12 {
-        var game = copy on_route
-        for _ in 0..12 {
-          taunted = forecast.after(game, :taunt)
-          is_lure = game.refusal(:taunt) is none
-            and taunted.ending is none
-            and divers(taunted) > divers(forecast.after(game, :rest))
+  var offered = 0, dropped_on_perch = 0, dropped_in_open = 0
+  wander(seed: 2, letters: "qweadzxc ssssss tt", game => {
+    taunted = forecast.after(game, :taunt)
+    is_lure = game.refusal(:taunt) is none
+      and taunted.ending is none
+      and divers(taunted) > divers(forecast.after(game, :rest))
 
-          // On the turn that she can win, that's all that she's told.
-          advice = advise(game)
-          if advice.text.contains("Flutter now!") { break }
+    // On the turn that she can win, that's all that she's told.
+    advice = advise(game)
+    if advice.text.contains("Flutter now!") { return false }
 
-          is_offered = advice.offers.has("[t] lures a hawk")
-          expect is_offered == (is_lure and not would_drop_in_open(game))
-          if is_offered { offered += 1 } else if is_lure { dropped_in_open += 1 }
-          if is_offered and game.wren.place is :aboard(_) and taunted.wren.place is :perched {
-            dropped_on_perch += 1
-          }
-
-          game.play(moves[rng.below(moves.size)])
-        }
-      }
+    is_offered = advice.offers.has("[t] lures a hawk")
+    expect is_offered == (is_lure and not would_drop_in_open(game))
+    if is_offered { offered += 1 } else if is_lure { dropped_in_open += 1 }
+    if is_offered and game.wren.place is :aboard(_) and taunted.wren.place is :perched {
+      dropped_on_perch += 1
     }
-  }
+
+    true
+  })
 
   expect offered > 100 and dropped_in_open > 10 and dropped_on_perch > 0
 }
