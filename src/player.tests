@@ -1,10 +1,51 @@
 // Starts the game on a simulated machine, types at it, and reads its screen.
+import sim
+import system { Stdout }
+import tasks
 import extra/tui
 import server/scenarios { HostProcess, start_command, wait }
+import ./main
 import ./screen { listed_skies }
 
 pub const escape = "\x1b"
 pub const question = "Quit, and lose your flights and crowns? [y] quits"
+
+// Lets a test stop and start the output of the game's terminal.
+pub shared port Flow = Valve { set_stopped, is_stopped }
+
+pub data Valve { is_shut: Bool = false }
+
+pub fn Valve.set_stopped(edit self, is_stopped: Bool) { @is_shut = is_stopped }
+
+pub fn Valve.is_stopped(self) -> Bool { @is_shut }
+
+// A terminal that takes no output while its flow is stopped.
+type FlowControl {}
+
+FlowControl is Stdout {
+  forward write, flush
+
+  fn write_unbuffered(self, data: [u8], more_ms: Int) -> Stdout.write_unbuffered {
+    while Flow.is_stopped() {
+      if tasks.sleep(1ms) is not :woke { return :canceled }
+    }
+
+    Stdout.write_unbuffered(data, more_ms)
+  }
+}
+
+// Runs the scene on a machine that has the game, and a home folder with no save in it. The
+// machine resumes tasks a little late unless it's punctual, which exactly timed stalls need.
+pub fn at_home(is_punctual: Bool = false, scene: fn()) {
+  if is_punctual { sim.set_max_delay(0ms) }
+  scenarios.run(
+    () => with Stdout = FlowControl {} { main.main() },
+    autostart: false,
+    settings: ["HOME=home"],
+    files: [("home/other", "")],
+    scene,
+  )
+}
 
 pub fn shown(game: HostProcess) -> Text {
   var pane = tui.Pane.new(80, 24, 0)
@@ -43,9 +84,23 @@ pub fn quit(game: HostProcess) {
 
 pub fn barnyard_row(arguments: Str = "") -> Text { listed_skies(shown(launch(arguments)))[0] }
 
-// Waits for a demonstration to show that turn.
+pub fn turn_on(screen: Str) -> Int {
+  screen.lines()[0].words().last()?.to_int() else panic("no turn is on show")
+}
+
+// Returns within a millisecond of a demonstration's drawing that turn.
 pub fn wait_for_turn(game: HostProcess, turn: Int) {
-  wait(400ms * (turn - 1))
-  if not shown(game).contains("Turn {turn}\n") { wait(400ms) }
-  expect shown(game).contains("Turn {turn}\n")
+  steps = turn - turn_on(shown(game))
+  expect steps > 0
+
+  // Watching is slow, so this sleeps through all but the last step.
+  wait(400ms * (steps - 1))
+  expect turn_on(shown(game)) < turn
+  for _ in 0..400 {
+    written = game.terminal_output().size
+    wait(1ms)
+    if game.terminal_output().size > written and turn_on(shown(game)) == turn { return }
+  }
+
+  panic("turn {turn} wasn't drawn on time")
 }

@@ -3,7 +3,6 @@ import file_details
 import io
 import random
 import unix
-import extra/tui
 import server/scenarios {
   DiskFault, HostProcess, main_host, read_file_bytes, remove_file, run_command, set_disk_fault,
   start_command, wait, write_file,
@@ -11,20 +10,15 @@ import server/scenarios {
 import ./flights { at_par, slow_rookery, thrifty_barnyard }
 import ./main
 import ./old_saves
-import ./player { barnyard_row, begin, escape, launch, press, question, quit, shown, wait_for_turn }
+import ./player {
+  Flow, Valve, at_home, barnyard_row, begin, escape, launch, press, question, quit, shown,
+  wait_for_turn,
+}
 import ./screen { listed_skies }
 
 const home_save = "home/.wren-save"
 
-fn at_home(scene: fn()) {
-  scenarios.run(
-    main.main,
-    autostart: false,
-    settings: ["HOME=home"],
-    files: [("home/other", "")],
-    scene,
-  )
-}
+with Flow = Valve {}
 
 fn restart_after(game: HostProcess, keys: Str) -> HostProcess {
   _ = press(game, keys)
@@ -145,43 +139,6 @@ test "a takeover is saved within a second, as assisted, with the flight it gave 
     last = restart_after(game, "")
     expect listed_skies(shown(last))[0] == "▸ 1. The Barnyard · Par 34 Turn 34, crowned"
     expect press(last, "\r" + "u".repeat(35)).contains("Turn 2\n")
-  })
-}
-
-test "Enter takes the turn that was last drawn, even just as a beat falls due" with scenarios {
-  delay = 1ms * each(388..=401)
-  at_home(() => {
-    game = begin()
-    _ = press(game, "v")
-    while not shown(game).contains("Turn 1\n") { wait(1ms) }
-    wait(delay)
-    taken = press(game, "\r").lines()[0]
-
-    // Finds the last frame that offered a takeover. Each frame ends with this control sequence.
-    var pane = tui.Pane.new(80, 24, 0), offered = ""
-    for frame in game.terminal_output().split_text("\x1b[?2026l") {
-      _ = pane.push(frame.bytes)
-      screen = pane.frame(0).text()
-      if screen.contains("Enter takes over") { offered = screen.lines()[0] }
-    }
-
-    expect taken == offered
-  })
-}
-
-test "an Enter that's pressed while the game is held up takes the turn on show" with scenarios {
-  pause = each(0s, 1s)
-  at_home(() => {
-    game = begin()
-    _ = press(game, "v")
-    wait_for_turn(game, 3)
-    game.signal(:stop)
-    wait(pause)
-    expect press(game, "\r").contains("Turn 3\n")
-    wait(1s)
-    game.signal(:cont)
-    wait(1s)
-    expect shown(game).lines()[0].ends_with("Turn 3")
   })
 }
 

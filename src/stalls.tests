@@ -1,63 +1,19 @@
 // These tests run the real main on a simulated machine, and hold up the game or its terminal, or
 // shrink its window.
-import sim
-import system { Stdout }
-import tasks
+import extra/tui
 import server/scenarios { HostProcess, set_disk_fault, start_command, wait }
-import ./main
-import ./player { barnyard_row, begin, escape, press, question, quit, shown }
-
-shared port Flow = Valve { set_stopped, is_stopped }
-
-type Valve { is_shut: Bool = false }
-
-fn Valve.set_stopped(edit self, is_stopped: Bool) { @is_shut = is_stopped }
-
-fn Valve.is_stopped(self) -> Bool { @is_shut }
-
-// A terminal that takes no output while its flow is stopped.
-type FlowControl {}
-
-FlowControl is Stdout {
-  forward write, flush
-
-  fn write_unbuffered(self, data: [u8], more_ms: Int) -> Stdout.write_unbuffered {
-    while Flow.is_stopped() {
-      if tasks.sleep(1ms) is not :woke { return :canceled }
-    }
-
-    Stdout.write_unbuffered(data, more_ms)
-  }
+import ./player {
+  Flow, Valve, at_home, barnyard_row, begin, escape, press, question, quit, shown, turn_on,
+  wait_for_turn,
 }
 
 with Flow = Valve {}
-
-fn with_flow_control(scene: fn()) {
-  sim.set_max_delay(0ms)  // Each stall is timed to the millisecond.
-  scenarios.run(
-    () => with Stdout = FlowControl {} { main.main() },
-    autostart: false,
-    settings: ["HOME=."],
-    scene,
-  )
-}
-
-fn turn_on(screen: Str) -> Int {
-  screen.lines()[0].words().last()?.to_int() else panic("no turn is on show")
-}
-
-// Returns within a millisecond of that turn's being drawn.
-fn catch_turn(game: HostProcess, turn: Int) {
-  expect turn_on(shown(game)) < turn
-  while turn_on(shown(game)) != turn { wait(1ms) }
-}
 
 // Plays those moves, and returns as a demonstration's turn 3 is drawn.
 fn watching_turn_3(moves: Str = "dsssss") -> HostProcess {
   game = begin()
   _ = press(game, "{moves}v")
-  wait(900ms)
-  catch_turn(game, 3)
+  wait_for_turn(game, 3)
   game
 }
 
@@ -69,8 +25,46 @@ fn turn_in_hand(game: HostProcess) -> Int {
   turn_on(screen)
 }
 
+test "Enter takes the turn that was last drawn, even just as a beat falls due" with scenarios {
+  delay = 1ms * each(388..=401)
+  at_home(() => {
+    game = begin()
+    _ = press(game, "v")
+    wait_for_turn(game, 1)
+    wait(delay)
+    taken = press(game, "\r").lines()[0]
+
+    // Finds the last frame that offered a takeover. Each frame ends with this control sequence.
+    var pane = tui.Pane.new(80, 24, 0), offered = ""
+    for frame in game.terminal_output().split_text("\x1b[?2026l") {
+      _ = pane.push(frame.bytes)
+      screen = pane.frame(0).text()
+      if screen.contains("Enter takes over") { offered = screen.lines()[0] }
+    }
+
+    expect taken == offered
+  })
+}
+
+test "an Enter that's pressed while the game is held up takes the turn on show" with scenarios {
+  pause = each(0s, 1s)
+  at_home(() => {
+    game = begin()
+    _ = press(game, "v")
+    wait_for_turn(game, 3)
+    wait(250ms)  // This is well between two steps.
+    game.signal(:stop)
+    wait(pause)
+    expect press(game, "\r").contains("Turn 3\n")
+    wait(1s)
+    game.signal(:cont)
+    wait(1s)
+    expect shown(game).lines()[0].ends_with("Turn 3")
+  })
+}
+
 test "while the terminal takes no output, Enter takes no later turn" with scenarios {
-  with_flow_control(() => {
+  at_home(is_punctual: true, () => {
     game = watching_turn_3()
     Flow.set_stopped(true)
     wait(3s)
@@ -81,7 +75,7 @@ test "while the terminal takes no output, Enter takes no later turn" with scenar
 }
 
 test "in a pause that begins just before a step, Enter takes no later turn" with scenarios {
-  with_flow_control(() => {
+  at_home(is_punctual: true, () => {
     game = watching_turn_3()
     wait(395ms)
     game.signal(:stop)
@@ -97,11 +91,11 @@ test "in a pause that begins just before a step, Enter takes no later turn" with
 test "while a slow write keeps turn 0 on the screen, Enter only goes back" with scenarios {
   // The write begins 200 ms later, between the next beat and its step.
   delay = 1ms * each(190..200)
-  with_flow_control(() => {
+  at_home(is_punctual: true, () => {
     game = begin()
     set_disk_fault(:slow(500ms))
     _ = press(game, "v")
-    catch_turn(game, 1)
+    wait_for_turn(game, 1)
     wait(delay)
     game.type_text("xaaav")
     wait(800ms)
@@ -133,7 +127,7 @@ test "whenever a stall comes, Enter takes the turn on show or else goes back" wi
 
   // Both times are from the stall's start.
   (enter, end) = each((30ms, 60ms), (30ms, 450ms), (420ms, 450ms), (900ms, 3s))
-  with_flow_control(() => {
+  at_home(is_punctual: true, () => {
     // No demonstration gets as far as turn 40.
     game = watching_turn_3("s".repeat(40))
     wait(start)
@@ -151,7 +145,7 @@ test "whenever a stall comes, Enter takes the turn on show or else goes back" wi
 test "once a stall is over, Enter takes over again" with scenarios {
   stall = each(Stall.all)
   start = 1ms * each(0, 195, 395)
-  with_flow_control(() => {
+  at_home(is_punctual: true, () => {
     game = watching_turn_3("s".repeat(40))
     wait(start)
     set_stalled(game, stall, true)
@@ -172,7 +166,7 @@ fn resized(game: HostProcess, columns: Int, rows: Int) -> Text {
 }
 
 test "in a window that's too small a demonstration stands still, and then goes on" with scenarios {
-  with_flow_control(() => {
+  at_home(is_punctual: true, () => {
     game = watching_turn_3()
     expect resized(game, 60, 20).contains("Enlarge the window.")
     wait(2s)
@@ -187,7 +181,7 @@ test "in a window that's too small a demonstration stands still, and then goes o
 }
 
 test "in a window that's too small, keys leave her flight alone and Esc quits" with scenarios {
-  with_flow_control(() => {
+  at_home(is_punctual: true, () => {
     game = begin()
     _ = press(game, "dsssss")
     _ = resized(game, 60, 20)
@@ -203,7 +197,7 @@ test "in a window that's too small, keys leave her flight alone and Esc quits" w
 
 test "in a window that's too small, Esc, its answer and keys with Ctrl still work" with scenarios {
   (last, exit_code) = each(("y", 0), ("\x03", 130))
-  with_flow_control(() => {
+  at_home(is_punctual: true, () => {
     game = begin("--no-save")
     _ = press(game, "dv")
     _ = resized(game, 60, 20)
@@ -227,7 +221,7 @@ test "in a window that's too small, Esc, its answer and keys with Ctrl still wor
 
 test "in a window that's too small, Esc closes the guide or the list unseen" with scenarios {
   opening = each("?", "mx")
-  with_flow_control(() => {
+  at_home(is_punctual: true, () => {
     game = begin()
     _ = press(game, "dsssss{opening}")
     _ = resized(game, 60, 20)
@@ -240,7 +234,7 @@ test "in a window that's too small, Esc closes the guide or the list unseen" wit
 }
 
 test "the question about quitting outlasts a window that's too small" with scenarios {
-  with_flow_control(() => {
+  at_home(is_punctual: true, () => {
     game = begin("--no-save")
     _ = press(game, "d")
     expect press(game, escape).contains(question)
@@ -252,7 +246,7 @@ test "the question about quitting outlasts a window that's too small" with scena
 }
 
 test "saving goes on in a window that's too small" with scenarios {
-  with_flow_control(() => {
+  at_home(is_punctual: true, () => {
     game = begin()
     _ = press(game, "dsssss")
     game.resize(60, 20)
@@ -269,7 +263,7 @@ test "wherever she is, a key in a window that's too small changes nothing" with 
   for key in "qweadzxcst urnpvbmy?\t\r\x7f0123456789W".chars { keys.push("{key}") }
   keys.append(["\x1b[A", "\x1b[B", "\x1b[H", "\x1b[6~"])
 
-  with_flow_control(() => {
+  at_home(is_punctual: true, () => {
     // Both are treated alike, but only the first gets the keys.
     games = List.filled_by(2, _ => start_command("--no-save", has_terminal: true))
     for game in games { game.type_text("\r{opening}") }
@@ -291,7 +285,7 @@ test "no turn passes in a window that's too small, even if the game learns late"
 
   // The stall covers the window's shrinking, its growing again, or neither.
   covered = each("shrinking", "growing", "neither")
-  with_flow_control(() => {
+  at_home(is_punctual: true, () => {
     game = watching_turn_3()
     wait(start)
     before = turn_on(shown(game))
