@@ -1,11 +1,11 @@
 import colors { ColorSupport }
-import extra/term_ui as ui
-import extra/tui { Key }
 import ./bird { Bird, Species }
-import ./controls
-import ./event_loop { show }
 import ./flights { at_par, caught_in_cloudbank, slow_rookery, thrifty_barnyard }
 import ./game { Action, Game }
+import ./headless {
+  NoStalls, Sitting, along_route, app_after, check_shows, frame_of, press, screen_after, screen_of,
+  shows_all, status_line, text_of, type_keys, watch,
+}
 import ./key_timing { KeyTiming }
 import ./levels
 import ./player { question }
@@ -16,50 +16,9 @@ import ./screen { Screen, listed_skies, on_terminal, text }
 import ./sight { can_see, look }
 import ./space { Column, Height, Spot }
 
-const needs_a_bird = "No wingbeats, and no rest up here. You need a bird, or u to undo."
-
-// A Session runs the view with no terminal, so nothing ever stalls.
-type NoStalls {}
-
-NoStalls is KeyTiming {
-  fn is_quiet(self) -> Bool { true }
-
-  fn note_change(self) {}
-
-  fn is_change_seen(self) -> Bool { true }
-}
-
 with KeyTiming = NoStalls {}
 
-// The game in a window that has no terminal behind it.
-type Sitting { app: App, pace: Pace = :steady, size: (Int, Int), session: ui.Session }
-
-// Starts the game with no save, and closes the guide.
-fn Sitting.new(size: (Int, Int) = (80, 24)) -> Sitting {
-  var sitting = Sitting { app: App.new(), size, session: ui.Session.new(size) }
-  sitting.session.send_keys("\r")
-  sitting
-}
-
-fn Sitting.resize(edit self, size: (Int, Int)) {
-  @size = size
-  @session.resize(size)
-}
-
-// Sends the keys as a terminal would, lets that much time pass, and returns what's drawn.
-fn Sitting.send(edit self, keys: Str, pause: Duration = 0s) -> Frame {
-  @session.send_keys(keys)
-  @session.advance(pause)
-  @session.render((edit provider) => with ui.View = edit provider {
-    show(edit @app, edit @pace, @size)
-  })
-}
-
-// Returns the text on the screen after the guide is closed and these keys are sent.
-fn screen_after(keys: Str, size: (Int, Int) = (80, 24)) -> Text {
-  var sitting = Sitting(size)
-  sitting.send(keys).text()
-}
+const needs_a_bird = "No wingbeats, and no rest up here. You need a bird, or u to undo."
 
 test "the screen shows the wren and her wingbeats" {
   expect screen_after("").contains("(w)") and screen_after("").contains("◆◆◆")
@@ -177,43 +136,6 @@ test "any keys, in a window of any size, leave her wingbeats on show" (
   var keys = ""
   for choice in choices.first_items(30) { keys.push(alphabet[choice % alphabet.size]) }
   expect screen_after(keys, (80 + extra.0 % 40, 24 + extra.1 % 20)).contains("Wingbeats")
-}
-
-fn press(edit app: App, key: Key) { controls.press(edit app, key, :steady) }
-
-fn type_keys(edit app: App, keys: Str) {
-  for key in keys.chars {
-    press(edit app, if key == '\t' { :tab } else { :char(key) })
-  }
-}
-
-fn app_after(keys: Str) -> App {
-  var app = App.new()
-  press(edit app, :enter)
-  type_keys(edit app, keys)
-  app
-}
-
-fn frame_of(app: App, size: (Int, Int) = (80, 24)) -> Frame {
-  var frame = Frame.new(size)
-  draw(edit frame, app, :steady)
-  frame
-}
-
-fn text_of(app: App) -> Text { frame_of(app).text() }
-
-fn screen_of(app: App, rows: Size = 24) -> Screen { Screen(frame_of(app, (80, rows))) }
-
-// Returns the game at each turn of a sky's route, short of the crowning, whose banner hides the
-// sky.
-fn along_route(level: Size) -> List<App> {
-  var app = app_after("n".repeat(level)), turns = List<App>()
-  for key in app.level().route.replace(" ", "").chars {
-    turns.push(app)
-    press(edit app, :char(key))
-  }
-
-  turns
 }
 
 // Works out what the marks should be by pressing Space, with no use of the forecast.
@@ -705,12 +627,6 @@ fn move_model(edit snapshots: List<Snapshot>, action: Action, is_by_route: Bool 
   snapshots.push(next)
 }
 
-fn check_shows(app: App, sky: Int, expected: Snapshot) {
-  expect app.level_index == sky and app.turn() == expected.turn
-  expect app.game.wren == expected.game.wren and app.game.birds == expected.game.birds
-  expect app.game.suspicions == expected.game.suspicions and app.game.ending == expected.game.ending
-}
-
 test "whatever keys are pressed, every flight can be got back as it was, and each best is kept" (
   errands: List<Errand>,
 ) {
@@ -778,7 +694,7 @@ test "whatever keys are pressed, every flight can be got back as it was, and eac
       wins[sky].push((now.turn, now.flaps))
     }
 
-    check_shows(app, sky, now)
+    check_shows(app, sky, now.turn, now.game)
     expect app.crowns() == wins.count(scores => not scores.is_empty())
     for index, scores in wins {
       expect app.best_score(index) == scores.min().map(((turns, flaps)) => Score { turns, flaps })
@@ -787,11 +703,11 @@ test "whatever keys are pressed, every flight can be got back as it was, and eac
 
   for _ in levels.all {
     for snapshot in skies[sky].reversed() {
-      check_shows(app, sky, snapshot)
+      check_shows(app, sky, snapshot.turn, snapshot.game)
       type_keys(edit app, "u")
     }
 
-    check_shows(app, sky, skies[sky][0])
+    check_shows(app, sky, 0, skies[sky][0].game)
     type_keys(edit app, "n")
     sky = (sky + 1) % 5
   }
@@ -890,8 +806,6 @@ test "the par is on show on every turn, and the best's turns once there is one" 
   expect screen_after("n".repeat(level) + at_par[level] + "rs").contains("Best {par} ★")
 }
 
-fn shows_all(screen: Str, texts: [Str]) -> Bool { texts.all(words => screen.contains(words)) }
-
 test "in the rookery, the banner tells of a first best, a better one and the best that stands" {
   first = screen_after("n{slow_rookery}")
   expect shows_all(first, ["in 51 turns, 12 flaps", "New best", "·   ♛   ·   ·   ·"])
@@ -938,7 +852,7 @@ test "b plays the player's best and v the route, a turn on each beat, until any 
     app.tick()
     left.tick()
     press(edit by_hand, :char(move))
-    check_shows(app, 1, Snapshot { game: by_hand.game, turn: by_hand.turn() })
+    check_shows(app, 1, by_hand.turn(), by_hand.game)
     expect text_of(app).contains(caption) and not text_of(app).contains("THE WREN GOES HIGHER")
   }
 
@@ -1005,20 +919,12 @@ test "no other key does anything in the list" {
   }
 }
 
-// Presses `v` or `b`, and waits for that many beats.
-fn watch(edit app: App, key: Str, beats: Int) {
-  type_keys(edit app, key)
-  for _ in 0..beats { app.tick() }
-}
-
 fn taken_over(keys: Str, key: Str, turn: Int) -> App {
   var app = app_after(keys)
   watch(edit app, key, turn)
   press(edit app, :enter)
   app
 }
-
-fn status_line(app: App) -> Text { text_of(app).lines()[21].trim() }
 
 test "Enter takes over from the barnyard's route, and the sky then waits" {
   var app = app_after("")
@@ -1079,7 +985,7 @@ test "on a demonstration's turn 0 and at its crown, Enter only goes back" {
   expect status_line(app) == "Here's {flight}. Any key goes back to your flight."
   press(edit app, :enter)
   expect app.progress() == before.progress()
-  check_shows(app, 0, Snapshot { game: before.game, turn: 6 })
+  check_shows(app, sky: 0, turn: 6, before.game)
 }
 
 test "any other key goes back, and outside a demonstration Enter does nothing" {
