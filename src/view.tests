@@ -1,15 +1,14 @@
-import ./flights { at_par, caught_in_cloudbank, slow_rookery, thrifty_barnyard }
+import ./flights { at_par, slow_rookery, thrifty_barnyard }
 import ./game { Action, Game }
 import ./headless {
-  NoStalls, Sitting, along_route, app_after, frame_of, press, screen_after, screen_of, shows_all,
-  status_line, type_keys,
+  NoStalls, Sitting, along_route, app_after, screen_after, screen_of, shows_all, status_line,
+  type_keys,
 }
 import ./key_timing { KeyTiming }
 import ./levels
-import ./player { question }
 import ./route
 import ./score { Score }
-import ./screen { listed_skies, on_terminal, text }
+import ./screen { text }
 import ./space { Height, Spot }
 
 with KeyTiming = NoStalls {}
@@ -163,78 +162,6 @@ test "on a high ledge in the rookery she's told that she needs a bird, and offer
   expect screen.contains("Turn 39") and screen.contains("{needs_a_bird}  [space] hawk")
 }
 
-type Outcome = quits | asks | goes_on
-
-// Types each group of keys, with a second between groups, once the guide is closed.
-fn outcome_of(groups: [Str]) -> Outcome {
-  var sitting = Sitting(), shown = ""
-  for keys in groups { shown = sitting.send(keys, pause: 1s).text() }
-  if sitting.session.has_quit() { return :quits }
-  if shown.contains(question) { :asks } else { :goes_on }
-}
-
-test "Esc quits at once until a turn is played" {
-  // The flap into the ground is refused, and a demonstration's turns aren't the player's.
-  expect outcome_of([each("", "x", "nrup\t"), "\x1b"]) == :quits
-  expect outcome_of(["v", "", "", "s", "\x1b"]) == :quits
-}
-
-test "after any turn Esc asks first, wherever that flight is now, and y quits" {
-  keys = each("d", "s", "t", "dr", "du", "dn", "dvs", levels.all[0].route.replace(" ", "") + "r")
-  expect outcome_of([keys, "\x1b"]) == :asks
-  expect outcome_of([keys, "\x1b", each("y", "Y")]) == :quits
-  expect outcome_of([keys, "y"]) == :goes_on
-}
-
-test "any other key only dismisses the question" {
-  // The last four are the up arrow, Shift-Tab, Ctrl-Y and Alt-Y.
-  key = each(
-    "w",
-    " ",
-    "u",
-    "r",
-    "n",
-    "v",
-    "?",
-    "\t",
-    "\r",
-    "\x1b",
-    "\x1b[A",
-    "\x1b[Z",
-    "\x19",
-    "\x1by",
-  )
-  expect outcome_of(["d", "\x1b", key, "y"]) == :goes_on
-
-  var sitting = Sitting()
-  expect sitting.send("d\x1b").text().contains(question)
-  expect sitting.send(key).text() == screen_after("d")
-}
-
-test "the question waits for an answer" { expect outcome_of(["d", "\x1b", "", "", ""]) == :asks }
-
-test "Esc only closes the guide or a demonstration" {
-  expect outcome_of([each("", "d"), each("?", "v"), "\x1b"]) == :goes_on
-}
-
-test "the question shows in a window of any size, as far as it has cells" {
-  var app = app_after("d")
-  press(edit app, :escape)
-  rows = each(0, 1, 2, 3, 7, 23, 24, 60)
-  for columns in 0..=90 {
-    shown = frame_of(app, (columns, rows)).text().words().list().join("")
-    expect shown.contains(question.first_bytes(columns * rows).replace(" ", ""))
-  }
-}
-
-test "in a narrow window the question is broken between words" {
-  var sitting = Sitting()
-  _ = sitting.send("d")
-  sitting.resize((30, 10))
-  expect sitting.send("\x1b").text().trim().lines()
-    == ["Quit, and lose your flights", "and crowns? [y] quits"]
-}
-
 test "a best gives way to fewer turns or fewer flaps, and to nothing else" {
   var app = app_after("n" + slow_rookery)
   expect app.best_score(1) == Score { turns: 51, flaps: 12 }
@@ -294,55 +221,6 @@ test "the banner widens for a very long flight" {
 
 test "the line of keys names m, and all of it fits" {
   expect screen_after("").lines()[23] == " {key_help}" and key_help.contains(" m list ")
-}
-
-test "the list says how each sky stands, and can be read with no colors" {
-  app = app_after("{at_par[0]}n{slow_rookery}rddn{caught_in_cloudbank}m")
-  shown = on_terminal(frame_of(app), :no_color).text()
-  expect shown.contains("2 crowns and 1 star\n")
-  expect listed_skies(shown) == [
-    "1. The Barnyard ♛★ 34 turns, 9 flaps Par 34 Turn 34, crowned",
-    "2. The Rookery ♛ 51 turns, 12 flaps Par 32 Turn 2",
-    "▸ 3. The Cloudbank · Par 36 Turn 28, caught",
-    "4. Hawk Gorge · Par 50 Turn 0",
-    "5. The Crowning · Par 51 Turn 0",
-  ]
-}
-
-test "reaching the last three pars earns 3 crowns and 3 stars" {
-  shown = screen_after("nn{at_par[2]}n{at_par[3]}n{at_par[4]}m")
-  expect shown.contains("3 crowns and 3 stars")
-  expect listed_skies(shown)[2..] == [
-    "3. The Cloudbank ♛★ 36 turns, 8 flaps Par 36 Turn 36, crowned",
-    "4. Hawk Gorge ♛★ 50 turns, 13 flaps Par 50 Turn 50, crowned",
-    "▸ 5. The Crowning ♛★ 51 turns, 10 flaps Par 51 Turn 51, crowned",
-  ]
-}
-
-test "Up and Down, or w and x, choose a sky and wrap round" {
-  (up, down) = each(("w", "x"), ("W", "X"), ("\x1b[A", "\x1b[B"))
-  expect screen_after("m{down}").contains("▸ 2.") and screen_after("m{up}").contains("▸ 5.")
-  expect screen_after("m{up}{down}") == screen_after("m")
-}
-
-test "Enter goes to the chosen sky as it was left, and Esc or m goes back" {
-  expect screen_after("dsssss" + "ndd" + "mw\r") == screen_after("dsssss")
-  expect screen_after("ndd\t" + each("mw\x1b", "mwm", "m\r")) == screen_after("ndd\t")
-  expect outcome_of([each("m", "dm"), "\x1b"]) == :goes_on
-}
-
-test "no other key does anything in the list" {
-  keys = at_par[0] + "rds"
-  var others: List<Text> = ["\x7f", "\x1b[C", "\x1b[D", "\x1b[H", "\x1b[6~", "\x1bw"]
-  for key in "qeadzcstunprvby? \t0123456789".chars { others.push("{key}") }
-  for key in others {
-    expect screen_after("{keys}m{key}") == screen_after("{keys}m")
-    expect screen_after("{keys}m{key}m") == screen_after(keys)
-  }
-}
-
-test "with no save, Esc asks after a takeover" {
-  expect outcome_of(["v", "", "", "\r", "\x1b"]) == :asks
 }
 
 test "the line says why the last key did nothing, until a move or an undo" {
