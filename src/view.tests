@@ -1,6 +1,6 @@
 // The screen as a whole, the lines under the sky, and the guide. src/drawing.tests reads the sky.
 import ./game { Game }
-import ./headless { NoStalls, screen_after, shows_all }
+import ./headless { NoStalls, Sitting, screen_after, shows_all }
 import ./key_timing { KeyTiming }
 import ./levels
 import ./route
@@ -53,6 +53,29 @@ test "each sky's tip fits the screen, and winning them all says so" {
     expect screen_after(keys).contains("Every sky is hers.") == (index == levels.all.size - 1)
     keys.add("n")
   }
+}
+
+test "the first win in README.md plays as it's shown" {
+  var sitting = Sitting()
+  expect shows_all(sitting.send("").text(), ["The Barnyard", "(w)", "◆◆◆", "♛ at 18"])
+  for (keys, turn, line) in [
+    ("d", 1, "Hidden on a perch."),
+    ("sssss", 6, "Hidden on a perch.  [space] pigeon"),
+    ("s", 7, "Hidden on the pigeon."),
+    ("sssssssss", 16, "The pigeon will notice you in 2 turns."),
+    ("d", 17, "Hidden on a perch.  [a] pigeon"),
+    ("ssssss", 23, "Hidden on a perch."),
+    ("w", 24, "In the open. Flap, or fall.  [w] eagle"),
+    ("w", 25, "Hidden on the eagle."),
+    ("ssssssss", 33, "Nobody flies higher than this. Flutter now! [w]"),
+    ("w", 34, "The wren goes higher! Press n for the next sky."),
+  ] {
+    shown = sitting.send(keys).text()
+    expect shown.contains("Turn {turn}\n") and shown.lines()[21].trim() == line
+  }
+
+  banner = ["THE WREN GOES HIGHER", "Height 18, in 34 turns, 5 flaps"]
+  expect shows_all(sitting.send("").text(), banner)
 }
 
 test "the offer of a taunt isn't cut off when she's on a high ledge with an eagle on its way" {
