@@ -7,9 +7,9 @@ import ./headless {
 }
 import ./key_timing { KeyTiming }
 import ./levels
+import ./route
 import ./score { Score }
 import ./screen { listed_skies }
-import ./route
 
 with KeyTiming = NoStalls {}
 
