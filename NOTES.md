@@ -7,7 +7,7 @@
 4. The flights that I'm shown are the flights that happen, if I keep still.
 5. I'm crowned only for flying higher than every bird, on my own wings.
 6. Every sky can be won within its par.
-7. The same moves from the start of a sky always give the same flight, and a save that opens today always will. So the five maps and the birds' habits never change, and a changed map would be a new sky.
+7. The same moves from the start of a sky always give the same flight, and a save that opens today always will, with everything in it as it was. So the five maps and the birds' habits never change, and a changed map would be a new sky.
 8. `r`, `n`, `p`, `v`, `b`, `m` and taking over never lose a flight, and with a save nor does quitting. Every flight, undo and best comes back exactly as I left it: the turn, my wingbeats, every bird and every count.
 9. A best is a flight that I flew myself, whose moves win that sky in just the turns and flaps shown. Nothing that I do in the game worsens or removes it.
 10. What I take over is exactly what was on the screen: the turn, my wingbeats, every bird and every count. No turn passes while the window is too small.
